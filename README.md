@@ -1,0 +1,2 @@
+# marbling
+A Stet package that applies drops, combs and swirls to floating ink. See SPEC.md.
