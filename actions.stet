@@ -5,15 +5,32 @@ import vectors { Vec2 }
 // A place on the bath, or a distance and a direction. Use any unit, as long as it's the same one.
 pub type Point = Vec2<F64>
 
-pub type Action<Ink> = drop(Drop<Ink>)
+pub type Action<Ink> = drop(Drop<Ink>) | comb(Comb)
 
 // A disc of new ink. It pushes all earlier ink outward, and covers none of it.
 pub data Drop<Ink> { center: Point, radius: F64, ink: Ink }
+
+// A row of teeth that's drawn in a straight line across the whole bath. A single tooth is a stylus.
+pub data Comb {
+  through: Point,  // A point that the middle of the comb passes over.
+  pull: Point,     // The stroke's direction, and how far the ink under a tooth is moved.
+  reach: F64,      // A tooth's pull fades by a factor of e over this distance.
+  teeth: Int = 1,
+  spacing: F64 = 0.0,  // From one tooth to the next. A single tooth needs none.
+}
+
+// Returns the stroke that undoes this one.
+pub fn Comb.reversed(self) -> Comb { Comb { ..self, pull: -@pull } }
 
 // The field of an action that holds a number which can't be used.
 pub table Field | needs: Str {
   center        | "coordinates from -1e50 to 1e50"
   radius        | "a length from 1e-50 to 1e50"
+  through       | "coordinates from -1e50 to 1e50"
+  pull          | "coordinates from -1e50 to 1e50"
+  reach         | "a length from 1e-50 to 1e50"
+  teeth         | "a count of at least 1"
+  spacing       | "a length from 1e-50 to 1e50"
 }
 
 // Lengths are squared and then divided by each other. Within these limits that can't overflow.
@@ -26,6 +43,13 @@ pub fn Action.bad_field(self) -> Field? {
     :drop(drop) => {
       if not is_position(drop.center) { return :center }
       if not is_length(drop.radius) { return :radius }
+    }
+    :comb(comb) => {
+      if not is_position(comb.through) { return :through }
+      if not is_position(comb.pull) { return :pull }
+      if not is_length(comb.reach) { return :reach }
+      if comb.teeth < 1 { return :teeth }
+      if comb.teeth > 1 and not is_length(comb.spacing) { return :spacing }
     }
   }
 

@@ -2,14 +2,15 @@
 // areas as they are.
 
 import vectors { vec2 }
-import ./actions { Action, Point }
+import ./actions { Action, Comb, Point }
 
 // An action without its ink, and with whatever can be worked out ahead of time.
-pub type Deformation = spread(Spread)
+pub type Deformation = spread(Spread) | shear(Shear)
 
 pub fn Deformation.of<Ink>(action: Action<Ink>) -> Deformation {
   match action {
     :drop(drop) => :spread(Spread { center: drop.center, radius: drop.radius })
+    :comb(comb) => :shear(Shear.of(comb))
   }
 }
 
@@ -17,6 +18,7 @@ pub fn Deformation.of<Ink>(action: Action<Ink>) -> Deformation {
 pub fn Deformation.apply(self, point: Point) -> Point {
   match self {
     :spread(spread) => spread.apply(point)
+    :shear(shear) => point + shear.shift(point)
   }
 }
 
@@ -24,6 +26,7 @@ pub fn Deformation.apply(self, point: Point) -> Point {
 pub fn Deformation.undo(self, point: Point) -> Point? {
   match self {
     :spread(spread) => spread.undo(point)
+    :shear(shear) => point - shear.shift(point)
   }
 }
 
@@ -47,4 +50,53 @@ fn Spread.undo(self, point: Point) -> Point? {
   distance_squared = offset.length_squared()
   if distance_squared <= @radius * @radius { return none }
   @center + offset * (1.0 - @radius * @radius / distance_squared).sqrt()
+}
+
+// A comb slides each line that's parallel to its stroke along itself. A point stays as far from the
+// teeth as it was, which is why the same shift can be found again and taken off.
+pub type Shear {
+  through: Point,
+  pull: Point,
+  sideways: Point,  // A unit vector along the row of teeth.
+  reach: F64,
+  spacing: F64,
+  half_width: F64,  // From the middle of the comb to its outermost teeth.
+  phase: F64,       // From the middle to the nearest tooth, in spacings. It's 0 or a half.
+  overlap: F64,     // What's left of one tooth's pull at the next.
+}
+
+fn Shear.of(comb: Comb) -> Shear {
+  // A stroke of no length moves nothing, so its direction doesn't matter.
+  length = comb.pull.x.hypot(comb.pull.y)
+  sideways = if length > 0.0 { comb.pull.perpendicular() / length } else { vec2(1.0, 0.0) }
+  spacing = if comb.teeth > 1 { comb.spacing } else { 0.0 }
+
+  Shear {
+    through: comb.through,
+    pull: comb.pull,
+    sideways,
+    reach: comb.reach,
+    spacing,
+    half_width: (F64(comb.teeth) - 1.0) * spacing / 2.0,
+    phase: if comb.teeth % 2 == 0 { 0.5 } else { 0.0 },
+    overlap: (-spacing / comb.reach).exp(),
+  }
+}
+
+// Between two teeth, both pull. Their sum is scaled so that a tooth moves ink by exactly `pull`.
+fn Shear.shift(self, point: Point) -> Point {
+  side = (point - @through).dot(@sideways)
+  distance = @distance_to_tooth(side)
+  nearest = (-distance / @reach).exp()
+  if side.abs() >= @half_width { return @pull * nearest }
+
+  other = ((distance - @spacing) / @reach).exp()
+  @pull * ((nearest + other) / (1.0 + @overlap))
+}
+
+// `side` is measured along the row of teeth, from its middle.
+fn Shear.distance_to_tooth(self, side: F64) -> F64 {
+  if side.abs() >= @half_width { return side.abs() - @half_width }
+  spacings = side / @spacing - @phase
+  (spacings - spacings.round_half_even()).abs() * @spacing
 }

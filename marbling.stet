@@ -10,6 +10,7 @@ import ./deformations { Deformation }
 pub type Point = actions.Point
 pub type Action<Ink> = actions.Action<Ink>
 pub type Drop<Ink> = actions.Drop<Ink>
+pub type Comb = actions.Comb
 pub type Field = actions.Field
 
 pub fn point(x: F64, y: F64) -> Point { vec2(x, y) }
@@ -40,7 +41,7 @@ pub fn Bath.of(take list: List<Action<Ink>>) -> Bath<Ink> fails BadAction {
 // Returns the ink at a point, or none where the bath is bare.
 pub fn Bath.ink_at(self, at: Point) -> read Ink? {
   index = try @origin(at).drop
-  :drop(drop) = @actions[index]
+  :drop(drop) = @actions[index] else panic("only a drop can't be undone")
   drop.ink
 }
 
