@@ -5,7 +5,7 @@ import vectors { Vec2 }
 // A place on the bath, or a distance and a direction. Use any unit, as long as it's the same one.
 pub type Point = Vec2<F64>
 
-pub type Action<Ink> = drop(Drop<Ink>) | comb(Comb)
+pub type Action<Ink> = drop(Drop<Ink>) | comb(Comb) | swirl(Swirl)
 
 // A disc of new ink. It pushes all earlier ink outward, and covers none of it.
 pub data Drop<Ink> { center: Point, radius: F64, ink: Ink }
@@ -22,6 +22,17 @@ pub data Comb {
 // Returns the stroke that undoes this one.
 pub fn Comb.reversed(self) -> Comb { Comb { ..self, pull: -@pull } }
 
+// A stylus that's drawn around a circle. With no radius, it's a vortex at the center.
+pub data Swirl {
+  center: Point,
+  angle: F64,  // How far the ink on the circle is turned, in radians, from the x axis toward y.
+  reach: F64,  // The turn fades by a factor of e over this distance from the circle.
+  radius: F64 = 0.0,
+}
+
+// Returns the swirl that undoes this one.
+pub fn Swirl.reversed(self) -> Swirl { Swirl { ..self, angle: -@angle } }
+
 // The field of an action that holds a number which can't be used.
 pub table Field | needs: Str {
   center        | "coordinates from -1e50 to 1e50"
@@ -31,11 +42,15 @@ pub table Field | needs: Str {
   reach         | "a length from 1e-50 to 1e50"
   teeth         | "a count of at least 1"
   spacing       | "a length from 1e-50 to 1e50"
+  angle         | "a number from -1e15 to 1e15"
 }
 
 // Lengths are squared and then divided by each other. Within these limits that can't overflow.
 const longest = 1e50
 const shortest = 1e-50
+
+// Not far beyond this, floats are too far apart to have a sine.
+const widest_angle = 1e15
 
 // Returns the first field that's out of range, or none if the action can be used.
 pub fn Action.bad_field(self) -> Field? {
@@ -50,6 +65,12 @@ pub fn Action.bad_field(self) -> Field? {
       if not is_length(comb.reach) { return :reach }
       if comb.teeth < 1 { return :teeth }
       if comb.teeth > 1 and not is_length(comb.spacing) { return :spacing }
+    }
+    :swirl(swirl) => {
+      if not is_position(swirl.center) { return :center }
+      if not (swirl.angle.abs() <= widest_angle) { return :angle }
+      if not is_length(swirl.reach) { return :reach }
+      if swirl.radius != 0.0 and not is_length(swirl.radius) { return :radius }
     }
   }
 

@@ -2,15 +2,16 @@
 // areas as they are.
 
 import vectors { vec2 }
-import ./actions { Action, Comb, Point }
+import ./actions { Action, Comb, Point, Swirl }
 
 // An action without its ink, and with whatever can be worked out ahead of time.
-pub type Deformation = spread(Spread) | shear(Shear)
+pub type Deformation = spread(Spread) | shear(Shear) | twist(Swirl)
 
 pub fn Deformation.of<Ink>(action: Action<Ink>) -> Deformation {
   match action {
     :drop(drop) => :spread(Spread { center: drop.center, radius: drop.radius })
     :comb(comb) => :shear(Shear.of(comb))
+    :swirl(swirl) => :twist(swirl)
   }
 }
 
@@ -19,6 +20,7 @@ pub fn Deformation.apply(self, point: Point) -> Point {
   match self {
     :spread(spread) => spread.apply(point)
     :shear(shear) => point + shear.shift(point)
+    :twist(swirl) => twist(swirl, point)
   }
 }
 
@@ -27,6 +29,7 @@ pub fn Deformation.undo(self, point: Point) -> Point? {
   match self {
     :spread(spread) => spread.undo(point)
     :shear(shear) => point - shear.shift(point)
+    :twist(swirl) => twist(swirl.reversed(), point)
   }
 }
 
@@ -99,4 +102,12 @@ fn Shear.distance_to_tooth(self, side: F64) -> F64 {
   if side.abs() >= @half_width { return side.abs() - @half_width }
   spacings = side / @spacing - @phase
   (spacings - spacings.round_half_even()).abs() * @spacing
+}
+
+// A swirl turns each circle around its center as a whole, so a point stays as far from the stylus
+// as it was.
+fn twist(swirl: Swirl, point: Point) -> Point {
+  offset = point - swirl.center
+  angle = swirl.angle * (-(offset.length() - swirl.radius).abs() / swirl.reach).exp()
+  swirl.center + offset.rotate(vec2(angle.cos(), angle.sin()))
 }

@@ -11,6 +11,7 @@ pub type Point = actions.Point
 pub type Action<Ink> = actions.Action<Ink>
 pub type Drop<Ink> = actions.Drop<Ink>
 pub type Comb = actions.Comb
+pub type Swirl = actions.Swirl
 pub type Field = actions.Field
 
 pub fn point(x: F64, y: F64) -> Point { vec2(x, y) }
