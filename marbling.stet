@@ -1,11 +1,12 @@
 // Marbled ink patterns. List drops, combs and swirls, make a Bath of them, and ask it for the ink
-// at any point. The ink can be any type of yours.
+// at any point or for each drop's outline. The ink can be any type of yours.
 
 pub module
 
 import vectors { vec2 }
 import ./actions
 import ./deformations { Deformation }
+import ./tracing { Tracer }
 
 pub type Point = actions.Point
 pub type Action<Ink> = actions.Action<Ink>
@@ -67,4 +68,44 @@ pub fn Bath.carry(self, start: Point, first: Size = 0) -> Point {
   var later = start
   for deformation in @deformations[first..] { later = deformation.apply(later) }
   later
+}
+
+// The edge of one drop, as a polygon whose last point joins its first. Later drops may lie inside
+// it.
+pub data Outline<Ink> { ink: Ink, points: List<Point> }
+
+pub type OutlineError =
+  | out_of_points(Size)  // The budget ran out on the drop at this index of the list of actions.
+  | bad_tolerance
+
+OutlineError is Shown {
+  fn text(self) -> Text {
+    match self {
+      :out_of_points(index) =>
+        "ran out of points on action {index}'s outline: raise max_points or the tolerance"
+      :bad_tolerance => "the tolerance has to be more than 0"
+    }
+  }
+}
+
+// Returns an outline for each drop, oldest first, which is the order to paint them in. An edge is
+// split until its measured error is within `tolerance`. `max_points` is for all the outlines
+// together.
+pub fn Bath.outlines<Ink: Copy>(
+  self,
+  tolerance: F64,
+  max_points: Size = 1_000_000,
+) -> List<Outline<Ink>> fails OutlineError {
+  if not (tolerance > 0.0) { fail :bad_tolerance }
+
+  tracer = Tracer(@deformations, tolerance)
+  var outlines = List<Outline<Ink>>(), room = max_points
+  for index, action in @actions {
+    :drop(drop) = action else continue
+    points = tracer.trace(index, drop.center, drop.radius, room) else fail :out_of_points(index)
+    room -= points.size
+    outlines.push(Outline { ink: drop.ink, points })
+  }
+
+  outlines
 }

@@ -1,0 +1,47 @@
+import marbling { Bath, point }
+import math { pi }
+import ./helpers { drop, stylus }
+import ./polygons { area, perimeter, point_count }
+
+test "a bath with no drops has no outlines, and needs no points" {
+  expect Bath.of([stylus(0, 1, 1)]).outlines(0.01, max_points: 0).is_empty()
+}
+
+test "a lone drop is a circle, with as few points as halving allows" {
+  (tolerance, count) = each((F64.infinity(), 4), (0.1, 16), (0.01, 32), (0.001, 128))
+  points = Bath.of([drop(3, 4, 2, 7)]).outlines(tolerance)[0].points
+  expect points.size == count
+  expect points.all(at => (at - point(3, 4)).length().is_near(2, 1e-12))
+  expect area(points) > 0.0
+}
+
+test "an outline grows by the area of a drop inside it, and keeps its area otherwise" {
+  bath = Bath.of([drop(0, 0, 1, 0), drop(0.3, 0, 2, 1), drop(5, 1, 1, 2), stylus(0.2, 2, 0.3)])
+  for outline in bath.outlines(1e-4) {
+    expected = [5.0 * pi, 4.0 * pi, pi][outline.ink]
+    expect area(outline.points).is_near(expected, 1e-4 * perimeter(outline.points))
+  }
+}
+
+test "points are added where the outline is stretched, and not elsewhere" {
+  plain = Bath.of([drop(0, 0, 1, 7)]).outlines(0.001)[0].points
+  combed = Bath.of([drop(0, 0, 1, 7), stylus(0.7, 2, 0.05)]).outlines(0.001)[0].points
+  expect combed.count(at => at.x < 0.0) == plain.count(at => at.x < 0.0)
+  expect combed.count(at => at.x > 0.4) > 3 * plain.count(at => at.x > 0.4)
+}
+
+test "a budget that's just enough changes nothing, and one point fewer is reported" {
+  bath = Bath.of([drop(0, 0, 1, 0), stylus(0.2, 1, 0.1), drop(3, 0, 1, 1)])
+  outlines = bath.outlines(0.01)
+  needed = point_count(outlines)
+  expect bath.outlines(0.01, max_points: needed) == outlines
+  expect bath.outlines(0.01, max_points: needed - 1) fails :out_of_points(2)
+  expect bath.outlines(
+    0.01,
+    max_points: each(0, 3, outlines[0].points.size - 1),
+  ) fails :out_of_points(0)
+}
+
+test "a tolerance that can't be met is refused" {
+  expect Bath.of([drop(0, 0, 1, 7)]).outlines(each(0.0, -1.0, F64.nan())) fails :bad_tolerance
+}

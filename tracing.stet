@@ -1,0 +1,86 @@
+// Turns a drop's rim into a polygon. Each point is carried from the rim through all the later
+// actions, so errors don't build up from one action to the next.
+
+import vectors { vec2 }
+import ./actions { Point }
+import ./deformations { Deformation }
+
+pub type Tracer { deformations: [Deformation], tolerance: F64 }
+
+pub fn Tracer.new(deformations: [Deformation], tolerance: F64) -> Tracer {
+  Tracer { deformations, tolerance }
+}
+
+// Returns the outline of the drop at this index, or none if that takes more than `room` points.
+pub fn Tracer.trace(self, index: Size, center: Point, radius: F64, room: Size) -> List<Point>? {
+  var points = List<Point>()
+
+  // The last of these is the next along the outline. Each will add at least one point.
+  var pending = quarters(index + 1, center, radius).reversed()
+
+  while pending.size > 0 {
+    if points.size + pending.size > room { return none }
+    span = pending.remove(pending.size - 1)
+    samples = @carry(span)
+    if is_within(samples, @tolerance) {
+      points.push(samples[0])
+    } else {
+      middle = span.at(0.5)
+      pending.push(Span { ..span, start: middle })
+      pending.push(Span { ..span, end: middle })
+    }
+  }
+
+  points
+}
+
+// A piece of an outline, as it was just before the action at index `stage`. It's the short arc
+// around `pivot` from `start` to `end`.
+type Span { start: Point, end: Point, stage: Size, pivot: Point }
+
+fn quarters(stage: Size, center: Point, radius: F64) -> List<Span> {
+  corners = [vec2(radius, 0.0), vec2(0.0, radius), vec2(-radius, 0.0), vec2(0.0, -radius)]
+  List.filled_by(4, i => Span {
+    start: center + corners[i],
+    end: center + corners[(i + 1) % 4],
+    stage,
+    pivot: center,
+  })
+}
+
+// Returns the point that's a fraction of the way along.
+fn Span.at(self, fraction: F64) -> Point {
+  (first, last) = (@start - @pivot, @end - @pivot)
+  angle = first.cross(last).atan2(first.dot(last)) * fraction
+  @pivot + first.rotate(vec2(angle.cos(), angle.sin()))
+}
+
+// A span is measured at its two ends and at evenly spaced places between them.
+const gaps = 7
+
+type Samples = [Point; gaps + 1]
+
+// Returns where a span's samples are after the last action.
+fn Tracer.carry(self, span: Span) -> Samples {
+  var samples = [span.start; gaps + 1]
+  for i in 1..gaps { samples[i] = span.at(F64(i) / gaps) }
+  samples[gaps] = span.end
+
+  for deformation in @deformations[span.stage..] {
+    for edit sample in samples { sample = deformation.apply(sample) }
+  }
+
+  samples
+}
+
+// Whether a straight edge can stand in for the samples. Each is compared with the place that's as
+// far along the edge, and not with the nearest. Otherwise the tip of a thin spike could be cut off,
+// since the samples on both of its sides lie close to the edge.
+fn is_within(samples: Samples, tolerance: F64) -> Bool {
+  for i in 1..gaps {
+    error = samples[i] - samples[0].mix(samples[gaps], F64(i) / gaps)
+    if not (error.length_squared() <= tolerance * tolerance) { return false }
+  }
+
+  true
+}
