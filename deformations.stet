@@ -33,6 +33,25 @@ pub fn Deformation.undo(self, point: Point) -> Point? {
   }
 }
 
+// Returns about how large the coordinates get as this is worked out, which sets how coarsely
+// they're rounded.
+pub fn Deformation.extent(self) -> F64 {
+  match self {
+    :spread(spread) => spread.center.length() + spread.radius
+    :shear(shear) => shear.through.length() + shear.pull.length()
+    :twist(swirl) => swirl.center.length() + swirl.radius
+  }
+}
+
+// Returns about the most that a stroke can magnify a small error.
+pub fn Deformation.steepness(self) -> F64 {
+  match self {
+    :spread(_) => 1.0
+    :shear(shear) => 1.0 + shear.pull.length() / shear.reach
+    :twist(swirl) => 1.0 + swirl.angle.abs() * (1.0 + swirl.radius / swirl.reach)
+  }
+}
+
 // A drop opens a disc, and each circle around it grows by the disc's area.
 pub data Spread { center: Point, radius: F64 }
 

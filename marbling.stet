@@ -75,15 +75,15 @@ pub fn Bath.carry(self, start: Point, first: Size = 0) -> Point {
 pub data Outline<Ink> { ink: Ink, points: List<Point> }
 
 pub type OutlineError =
-  | out_of_points(Size)  // The budget ran out on the drop at this index of the list of actions.
-  | bad_tolerance
+  | out_of_points(Size)      // The budget ran out on the drop at this index of the list of actions.
+  | tolerance_too_fine(F64)  // This is the least that rounding allows for these actions.
 
 OutlineError is Shown {
   fn text(self) -> Text {
     match self {
       :out_of_points(index) =>
         "ran out of points on action {index}'s outline: raise max_points or the tolerance"
-      :bad_tolerance => "the tolerance has to be more than 0"
+      :tolerance_too_fine(finest) => "the tolerance has to be at least {finest} for these actions"
     }
   }
 }
@@ -96,7 +96,8 @@ pub fn Bath.outlines<Ink: Copy>(
   tolerance: F64,
   max_points: Size = 1_000_000,
 ) -> List<Outline<Ink>> fails OutlineError {
-  if not (tolerance > 0.0) { fail :bad_tolerance }
+  finest = tracing.finest_tolerance(@deformations)
+  if not (tolerance >= finest) { fail :tolerance_too_fine(finest) }
 
   tracer = Tracer(@deformations, tolerance)
   var outlines = List<Outline<Ink>>(), room = max_points

@@ -5,10 +5,28 @@ import vectors { vec2 }
 import ./actions { Point }
 import ./deformations { Deformation }
 
-pub type Tracer { deformations: [Deformation], tolerance: F64 }
+pub type Tracer {
+  deformations: [Deformation],
+  tolerance: F64,
+  grain: F64,  // A span that's this short has few floats left between its ends.
+}
 
 pub fn Tracer.new(deformations: [Deformation], tolerance: F64) -> Tracer {
-  Tracer { deformations, tolerance }
+  Tracer { deformations, tolerance, grain: grain_of(deformations) }
+}
+
+// Returns the least tolerance that rounding allows. `Tracer.advance` can be off by about this much.
+pub fn finest_tolerance(deformations: [Deformation]) -> F64 {
+  var steepest = 1.0
+  for deformation in deformations { steepest = max(steepest, deformation.steepness()) }
+  grain_of(deformations) * steepest
+}
+
+// This is a few thousand times the gap between floats.
+fn grain_of(deformations: [Deformation]) -> F64 {
+  var extent = 0.0
+  for deformation in deformations { extent = max(extent, deformation.extent()) }
+  extent * 1e-12
 }
 
 // Returns the outline of the drop at this index, or none if that takes more than `room` points.
@@ -20,7 +38,7 @@ pub fn Tracer.trace(self, index: Size, center: Point, radius: F64, room: Size) -
 
   while pending.size > 0 {
     if points.size + pending.size > room { return none }
-    span = pending.remove(pending.size - 1)
+    span = @advance(pending.remove(pending.size - 1))
     samples = @carry(span)
     if is_within(samples, @tolerance) {
       points.push(samples[0])
@@ -35,8 +53,8 @@ pub fn Tracer.trace(self, index: Size, center: Point, radius: F64, room: Size) -
 }
 
 // A piece of an outline, as it was just before the action at index `stage`. It's the short arc
-// around `pivot` from `start` to `end`.
-type Span { start: Point, end: Point, stage: Size, pivot: Point }
+// around `pivot` from `start` to `end`, or a straight line if there's no pivot.
+type Span { start: Point, end: Point, stage: Size, pivot: Point? }
 
 fn quarters(stage: Size, center: Point, radius: F64) -> List<Span> {
   corners = [vec2(radius, 0.0), vec2(0.0, radius), vec2(-radius, 0.0), vec2(0.0, -radius)]
@@ -50,9 +68,33 @@ fn quarters(stage: Size, center: Point, radius: F64) -> List<Span> {
 
 // Returns the point that's a fraction of the way along.
 fn Span.at(self, fraction: F64) -> Point {
-  (first, last) = (@start - @pivot, @end - @pivot)
+  pivot = @pivot else return @start.mix(@end, fraction)
+  (first, last) = (@start - pivot, @end - pivot)
+  if first.length() == 0.0 { return @start.mix(@end, fraction) }  // The radius was rounded away.
   angle = first.cross(last).atan2(first.dot(last)) * fraction
-  @pivot + first.rotate(vec2(angle.cos(), angle.sin()))
+
+  // After `advance`, the ends can be at slightly different distances from the pivot.
+  growth = 1.0 + (last.length() / first.length() - 1.0) * fraction
+  pivot + first.rotate(vec2(angle.cos(), angle.sin())) * growth
+}
+
+// Halving a span on its own rim can run out of floats. A row of drops stretches a speck of the
+// first one around all the rest, and a drop that lands right on an outline opens one point into
+// half a circle. So a span that's too short to halve is moved on through the actions until they've
+// made it longer, and is described afresh there. If a drop did that, it's an arc around that drop.
+fn Tracer.advance(self, short: Span) -> Span {
+  var span = short
+  for deformation in @deformations[short.stage..] {
+    if (span.end - span.start).length() > @grain { break }
+    span = Span {
+      start: deformation.apply(span.start),
+      end: deformation.apply(span.end),
+      stage: span.stage + 1,
+      pivot: if deformation is :spread(spread) { spread.center } else { none },
+    }
+  }
+
+  span
 }
 
 // A span is measured at its two ends and at evenly spaced places between them.

@@ -30,6 +30,11 @@ test "points are added where the outline is stretched, and not elsewhere" {
   expect combed.count(at => at.x > 0.4) > 3 * plain.count(at => at.x > 0.4)
 }
 
+test "drops of the same ink keep their own outlines" {
+  bath = Bath.of([drop(0, 0, 1, 7), drop(0, 0, 1, 7), stylus(0, 1, 1), drop(0, 0, 1, 2)])
+  expect bath.outlines(0.01).map(outline => outline.ink) == [7, 7, 2]
+}
+
 test "a budget that's just enough changes nothing, and one point fewer is reported" {
   bath = Bath.of([drop(0, 0, 1, 0), stylus(0.2, 1, 0.1), drop(3, 0, 1, 1)])
   outlines = bath.outlines(0.01)
@@ -43,5 +48,14 @@ test "a budget that's just enough changes nothing, and one point fewer is report
 }
 
 test "a tolerance that can't be met is refused" {
-  expect Bath.of([drop(0, 0, 1, 7)]).outlines(each(0.0, -1.0, F64.nan())) fails :bad_tolerance
+  expect Bath.of([drop(0, 0, 1, 7)])
+    .outlines(each(1e-13, 0.0, -1.0, F64.nan())) fails :tolerance_too_fine(_)
+
+  // Out here, floats are further apart than the tolerance.
+  expect Bath.of([drop(1e15, 0, 1, 7)]).outlines(0.01) fails :tolerance_too_fine(_)
+}
+
+test "a drop that's smaller than the gap between floats still has an outline" {
+  outlines = Bath.of([drop(1, 1, 1e-30, 7)]).outlines(0.01)
+  expect outlines[0].points == List.filled(4, point(1, 1))
 }

@@ -16,3 +16,31 @@ pub fn perimeter(polygon: [Point]) -> F64 {
   for i, start in polygon { length += (polygon[(i + 1) % polygon.size] - start).length() }
   length
 }
+
+pub fn distance_to_edge(polygon: [Point], at: Point) -> F64 {
+  var least = F64.infinity()
+  for i, start in polygon {
+    edge = polygon[(i + 1) % polygon.size] - start
+    along = (at - start).dot(edge)
+    fraction = if along <= 0.0 { 0.0 } else { min(along / edge.length_squared(), 1.0) }
+    least = min(least, (start + edge * fraction - at).length())
+  }
+
+  least
+}
+
+// Returns the ink that shows at a point once the outlines have been painted in order.
+pub fn painted_ink(outlines: [Outline<Int>], at: Point) -> Int? {
+  outlines.last_where(outline => encloses(outline.points, at))?.ink
+}
+
+fn encloses(polygon: [Point], at: Point) -> Bool {
+  var is_inside = false
+  for i, start in polygon {
+    end = polygon[(i + 1) % polygon.size]
+    if (start.y > at.y) == (end.y > at.y) { continue }
+    if start.mix(end, (at.y - start.y) / (end.y - start.y)).x > at.x { is_inside = not is_inside }
+  }
+
+  is_inside
+}
