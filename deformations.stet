@@ -33,6 +33,28 @@ pub fn Deformation.undo(self, point: Point) -> Point? {
   }
 }
 
+// Whether samples along a curve are so far apart that this could bend the curve between two of
+// them, and barely move either. A fine tooth or a small drop can do that.
+pub fn Deformation.could_slip_between(self, samples: [Point]) -> Bool {
+  middle = samples[samples.size / 2]
+  match self {
+    :spread(spread) => {
+      limit = (middle - spread.center).length_squared() / 4.0
+      samples.any(sample => (sample - middle).length_squared() > limit)
+    }
+    :shear(shear) => {
+      side = shear.side(middle)
+      limit = max(shear.finest_detail, shear.distance_to_tooth(side) / 2.0)
+      samples.any(sample => (shear.side(sample) - side).abs() > limit)
+    }
+    :twist(swirl) => {
+      distance = (middle - swirl.center).length()
+      limit = max(swirl.reach, (distance - swirl.radius).abs() / 2.0)
+      samples.any(sample => ((sample - swirl.center).length() - distance).abs() > limit)
+    }
+  }
+}
+
 // Returns about how large the coordinates get as this is worked out, which sets how coarsely
 // they're rounded.
 pub fn Deformation.extent(self) -> F64 {
@@ -82,15 +104,16 @@ pub type Shear {
   sideways: Point,  // A unit vector along the row of teeth.
   reach: F64,
   spacing: F64,
-  half_width: F64,  // From the middle of the comb to its outermost teeth.
-  phase: F64,       // From the middle to the nearest tooth, in spacings. It's 0 or a half.
-  overlap: F64,     // What's left of one tooth's pull at the next.
+  half_width: F64,     // From the middle of the comb to its outermost teeth.
+  phase: F64,          // From the middle to the nearest tooth, in spacings. It's 0 or a half.
+  overlap: F64,        // What's left of one tooth's pull at the next.
+  finest_detail: F64,  // The reach, or half of the spacing if that's less.
 }
 
 fn Shear.of(comb: Comb) -> Shear {
-  // A stroke of no length moves nothing, so its direction doesn't matter.
+  // A stroke of no length has no direction, and every point counts as being on its middle line.
   length = comb.pull.x.hypot(comb.pull.y)
-  sideways = if length > 0.0 { comb.pull.perpendicular() / length } else { vec2(1.0, 0.0) }
+  sideways = if length > 0.0 { comb.pull.perpendicular() / length } else { vec2(0.0, 0.0) }
   spacing = if comb.teeth > 1 { comb.spacing } else { 0.0 }
 
   Shear {
@@ -102,12 +125,13 @@ fn Shear.of(comb: Comb) -> Shear {
     half_width: (F64(comb.teeth) - 1.0) * spacing / 2.0,
     phase: if comb.teeth % 2 == 0 { 0.5 } else { 0.0 },
     overlap: (-spacing / comb.reach).exp(),
+    finest_detail: if comb.teeth > 1 { min(comb.reach, spacing / 2.0) } else { comb.reach },
   }
 }
 
 // Between two teeth, both pull. Their sum is scaled so that a tooth moves ink by exactly `pull`.
 fn Shear.shift(self, point: Point) -> Point {
-  side = (point - @through).dot(@sideways)
+  side = @side(point)
   distance = @distance_to_tooth(side)
   nearest = (-distance / @reach).exp()
   if side.abs() >= @half_width { return @pull * nearest }
@@ -116,7 +140,9 @@ fn Shear.shift(self, point: Point) -> Point {
   @pull * ((nearest + other) / (1.0 + @overlap))
 }
 
-// `side` is measured along the row of teeth, from its middle.
+// Returns how far a point is along the row of teeth, from its middle.
+fn Shear.side(self, point: Point) -> F64 { (point - @through).dot(@sideways) }
+
 fn Shear.distance_to_tooth(self, side: F64) -> F64 {
   if side.abs() >= @half_width { return side.abs() - @half_width }
   spacings = side / @spacing - @phase

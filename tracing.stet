@@ -39,8 +39,7 @@ pub fn Tracer.trace(self, index: Size, center: Point, radius: F64, room: Size) -
   while pending.size > 0 {
     if points.size + pending.size > room { return none }
     span = @advance(pending.remove(pending.size - 1))
-    samples = @carry(span)
-    if is_within(samples, @tolerance) {
+    if @carry(span) is some(samples) and is_within(samples, @tolerance) {
       points.push(samples[0])
     } else {
       middle = span.at(0.5)
@@ -102,13 +101,15 @@ const gaps = 7
 
 type Samples = [Point; gaps + 1]
 
-// Returns where a span's samples are after the last action.
-fn Tracer.carry(self, span: Span) -> Samples {
+// Returns where a span's samples are after the last action, or none if they're too far apart to
+// show what happened to it.
+fn Tracer.carry(self, span: Span) -> Samples? {
   var samples = [span.start; gaps + 1]
   for i in 1..gaps { samples[i] = span.at(F64(i) / gaps) }
   samples[gaps] = span.end
 
   for deformation in @deformations[span.stage..] {
+    if deformation.could_slip_between(samples) { return none }
     for edit sample in samples { sample = deformation.apply(sample) }
   }
 

@@ -1,6 +1,8 @@
 import marbling { Bath, point }
 import math { pi }
+import random
 import ./helpers { drop, stylus }
+import ./model { any_actions, any_stroke }
 import ./polygons { area, perimeter, point_count }
 
 test "a bath with no drops has no outlines, and needs no points" {
@@ -33,6 +35,14 @@ test "points are added where the outline is stretched, and not elsewhere" {
 test "drops of the same ink keep their own outlines" {
   bath = Bath.of([drop(0, 0, 1, 7), drop(0, 0, 1, 7), stylus(0, 1, 1), drop(0, 0, 1, 2)])
   expect bath.outlines(0.01).map(outline => outline.ink) == [7, 7, 2]
+}
+
+test "a stroke, wherever it comes, leaves the outlines' number and order alone" (seed: u64) {
+  var rng = random.new(seed)
+  var actions = any_actions(edit rng, 5)
+  inks = actions.filter_map(action => if action is :drop(drop) { drop.ink } else { none })
+  actions.insert(rng.below(6), any_stroke(edit rng))
+  expect Bath.of(actions).outlines(0.05).map(outline => outline.ink) == inks
 }
 
 test "a budget that's just enough changes nothing, and one point fewer is reported" {

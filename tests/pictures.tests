@@ -1,9 +1,11 @@
 // Checks that the outlines paint the picture that `ink_at` gives, on the patterns that make it
 // hard.
 
-import marbling { Action, Bath, Outline, Point, point }
+import marbling { Action, Bath, Comb, Outline, Point, Swirl, point }
 import math { pi }
-import ./helpers { drop }
+import random
+import ./helpers { drop, stylus }
+import ./model { any_actions, any_point, between, from_polar, moved_by_all }
 import ./polygons { area, distance_to_edge, painted_ink, perimeter }
 
 const tolerance = 0.01
@@ -42,4 +44,65 @@ test "the first of a long row of drops is stretched around all the others" {
   actions = List.filled_by(count, i => drop(0.3 * F64(i), 0.4 * F64(i), 1, i))
   first = Bath.of(actions).outlines(0.05)[0].points
   expect area(first).is_near(F64(count) * pi, 0.05 * perimeter(first))
+}
+
+fn first_outline(actions: [Action<Int>]) -> List<Point> {
+  Bath.of(actions).outlines(tolerance)[0].points
+}
+
+test "a very fine stylus draws its needle out to the tip" {
+  x = F64(each(1..20)) / 21.0
+  outline = first_outline([drop(0, 0, 1, 0), stylus(x, 2, 1e-6)])
+  expect distance_to_edge(outline, point(x, (1.0 - x * x).sqrt() + 2.0)) <= 1.5 * tolerance
+}
+
+test "every tooth of a fine comb leaves its mark" {
+  comb = Comb { through: point(0, 0), pull: point(0, 1), reach: 1e-4, teeth: 39, spacing: 0.05 }
+  outline = first_outline([drop(0, 0, 1, 0), :comb(comb)])
+  for tooth in -19..=19 {
+    x = F64(tooth) * 0.05
+    expect distance_to_edge(outline, point(x, (1.0 - x * x).sqrt() + 1.0)) <= 1.5 * tolerance
+  }
+}
+
+test "a very fine swirl draws its needle out to the tip" {
+  // Its circle crosses the rim at (0.5, sqrt(0.75)), a third of a turn around from the x axis.
+  swirl = Swirl { center: point(1, 0), radius: 1, angle: -pi / 2.0, reach: 1e-6 }
+  outline = first_outline([drop(0, 0, 1, 0), :swirl(swirl)])
+  expect distance_to_edge(outline, from_polar(point(1, 0), 1, pi / 6.0)) <= 1.5 * tolerance
+}
+
+test "a drop that would fit between two samples still dents the outline" {
+  speck = from_polar(point(0, 0), 1.00001, 0.3)
+  actions = [drop(0, 0, 1, 0), drop(speck.x, speck.y, 1e-4, 1)]
+  dent = from_polar(point(0, 0), 0.9999, 0.3)
+  expect distance_to_edge(first_outline(actions), dent) <= 2e-5
+}
+
+test "a stroke of no length adds no points" {
+  idle = Comb { through: point(0, 0), pull: point(0, 0), reach: 1e-4, teeth: 99, spacing: 0.01 }
+  expect first_outline([drop(0, 0, 1, 0), :comb(idle)]) == first_outline([drop(0, 0, 1, 0)])
+}
+
+// The error is only measured at a few places on each edge, so it can be a little more between them.
+test "the whole of each rim ends up close to its outline" (seed: u64) {
+  var rng = random.new(seed)
+  actions = any_actions(edit rng)
+  for outline in Bath.of(actions).outlines(tolerance) {
+    :drop(drop) = actions[outline.ink] else panic("an ink is its drop's index")
+    for _ in 0..50 {
+      start = from_polar(drop.center, drop.radius, between(edit rng, 0, 2.0 * pi))
+      end = moved_by_all(actions[outline.ink + 1..], start)
+      expect distance_to_edge(outline.points, end) <= 1.5 * tolerance
+    }
+  }
+}
+
+test "the outlines of any pattern paint its picture" (seed: u64) {
+  var rng = random.new(seed)
+  bath = Bath.of(any_actions(edit rng))
+  outlines = bath.outlines(tolerance)
+  for _ in 0..100 {
+    expect is_painted_right(bath, outlines, any_point(edit rng) * 1.3)
+  }
 }
