@@ -3,6 +3,7 @@
 
 import vectors { vec2 }
 import ./actions { Action, Comb, Point, Swirl }
+import ./samples { Samples }
 
 // An action without its ink, and with whatever can be worked out ahead of time.
 pub type Deformation = spread(Spread) | shear(Shear) | twist(Swirl)
@@ -24,6 +25,15 @@ pub fn Deformation.apply(self, point: Point) -> Point {
   }
 }
 
+// Does what `apply` does to each sample, to the last bit.
+pub inline fn Deformation.apply_to_each(self, edit samples: Samples) {
+  match self {
+    :spread(spread) => samples.move_each(point => spread.apply(point))
+    :shear(shear) => samples.move_each(point => point + shear.shift(point))
+    :twist(swirl) => samples.move_each(point => twist(swirl, point))
+  }
+}
+
 // Returns where the ink at a point came from, or none if this action put it there.
 pub fn Deformation.undo(self, point: Point) -> Point? {
   match self {
@@ -35,8 +45,8 @@ pub fn Deformation.undo(self, point: Point) -> Point? {
 
 // Whether samples along a curve are so far apart that this could bend the curve between two of
 // them, and barely move either. A fine tooth or a small drop can do that.
-pub fn Deformation.could_slip_between(self, samples: [Point]) -> Bool {
-  middle = samples[samples.size / 2]
+pub inline fn Deformation.could_slip_between(self, samples: Samples) -> Bool {
+  middle = samples.middle()
   match self {
     :spread(spread) => {
       limit = (middle - spread.center).length_squared() / 4.0
@@ -80,7 +90,7 @@ pub data Spread { center: Point, radius: F64 }
 // Any nearer to a drop's center than this, and dividing by the squared distance could overflow.
 const least_distance_squared = 1e-200
 
-fn Spread.apply(self, point: Point) -> Point {
+inline fn Spread.apply(self, point: Point) -> Point {
   offset = point - @center
   distance_squared = offset.length_squared()
 
@@ -130,7 +140,7 @@ fn Shear.of(comb: Comb) -> Shear {
 }
 
 // Between two teeth, both pull. Their sum is scaled so that a tooth moves ink by exactly `pull`.
-fn Shear.shift(self, point: Point) -> Point {
+inline fn Shear.shift(self, point: Point) -> Point {
   side = @side(point)
   distance = @distance_to_tooth(side)
   nearest = (-distance / @reach).exp()
@@ -141,9 +151,9 @@ fn Shear.shift(self, point: Point) -> Point {
 }
 
 // Returns how far a point is along the row of teeth, from its middle.
-fn Shear.side(self, point: Point) -> F64 { (point - @through).dot(@sideways) }
+inline fn Shear.side(self, point: Point) -> F64 { (point - @through).dot(@sideways) }
 
-fn Shear.distance_to_tooth(self, side: F64) -> F64 {
+inline fn Shear.distance_to_tooth(self, side: F64) -> F64 {
   if side.abs() >= @half_width { return side.abs() - @half_width }
   spacings = side / @spacing - @phase
   (spacings - spacings.round_half_even()).abs() * @spacing
@@ -151,7 +161,7 @@ fn Shear.distance_to_tooth(self, side: F64) -> F64 {
 
 // A swirl turns each circle around its center as a whole, so a point stays as far from the stylus
 // as it was.
-fn twist(swirl: Swirl, point: Point) -> Point {
+inline fn twist(swirl: Swirl, point: Point) -> Point {
   offset = point - swirl.center
   angle = swirl.angle * (-(offset.length() - swirl.radius).abs() / swirl.reach).exp()
   swirl.center + offset.rotate(vec2(angle.cos(), angle.sin()))

@@ -4,6 +4,7 @@
 import vectors { vec2 }
 import ./actions { Point }
 import ./deformations { Deformation }
+import ./samples { Samples }
 
 pub type Tracer {
   deformations: [Deformation],
@@ -39,8 +40,8 @@ pub fn Tracer.trace(self, index: Size, center: Point, radius: F64, room: Size) -
   while pending.size > 0 {
     if points.size + pending.size > room { return none }
     span = @advance(pending.remove(pending.size - 1))
-    if @carry(span) is some(samples) and is_within(samples, @tolerance) {
-      points.push(samples[0])
+    if @carry(span) is some(samples) and samples.is_straight(@tolerance) {
+      points.push(samples.first())
     } else {
       middle = span.at(0.5)
       pending.push(Span { ..span, start: middle })
@@ -77,6 +78,17 @@ fn Span.at(self, fraction: F64) -> Point {
   pivot + first.rotate(vec2(angle.cos(), angle.sin())) * growth
 }
 
+// The ends are kept exactly, so that neighboring spans meet however much they're stretched.
+fn Span.samples(self) -> Samples {
+  Samples.of(fraction => if fraction == 0.0 {
+    @start
+  } else if fraction == 1.0 {
+    @end
+  } else {
+    @at(fraction)
+  })
+}
+
 // Halving a span on its own rim can run out of floats. A row of drops stretches a speck of the
 // first one around all the rest, and a drop that lands right on an outline opens one point into
 // half a circle. So a span that's too short to halve is moved on through the actions until they've
@@ -96,34 +108,14 @@ fn Tracer.advance(self, short: Span) -> Span {
   span
 }
 
-// A span is measured at its two ends and at evenly spaced places between them.
-const gaps = 7
-
-type Samples = [Point; gaps + 1]
-
 // Returns where a span's samples are after the last action, or none if they're too far apart to
 // show what happened to it.
-fn Tracer.carry(self, span: Span) -> Samples? {
-  var samples = [span.start; gaps + 1]
-  for i in 1..gaps { samples[i] = span.at(F64(i) / gaps) }
-  samples[gaps] = span.end
-
+simd fn Tracer.carry(self, span: Span) -> Samples? {
+  var samples = span.samples()
   for deformation in @deformations[span.stage..] {
     if deformation.could_slip_between(samples) { return none }
-    for edit sample in samples { sample = deformation.apply(sample) }
+    deformation.apply_to_each(edit samples)
   }
 
   samples
-}
-
-// Whether a straight edge can stand in for the samples. Each is compared with the place that's as
-// far along the edge, and not with the nearest. Otherwise the tip of a thin spike could be cut off,
-// since the samples on both of its sides lie close to the edge.
-fn is_within(samples: Samples, tolerance: F64) -> Bool {
-  for i in 1..gaps {
-    error = samples[i] - samples[0].mix(samples[gaps], F64(i) / gaps)
-    if not (error.length_squared() <= tolerance * tolerance) { return false }
-  }
-
-  true
 }

@@ -1,0 +1,54 @@
+// A few points along a curve, laid out so that vector instructions can move them all at once.
+
+import vectors { vec2 }
+import ./actions { Point }
+
+// A curve is sampled at its two ends and at evenly spaced places between them.
+pub const sample_count = 8
+
+pub type Samples { xs: [F64; sample_count], ys: [F64; sample_count] }
+
+// `point_at` is given each sample's fraction of the way along, from exactly 0 to exactly 1.
+pub inline fn Samples.of(point_at: fn(F64) -> Point) -> Samples {
+  var samples = Samples { xs: [0.0; sample_count], ys: [0.0; sample_count] }
+  for i in 0..sample_count { samples.set(i, point_at(fraction(i))) }
+  samples
+}
+
+pub inline fn Samples.first(self) -> Point { @get(0) }
+
+pub inline fn Samples.middle(self) -> Point { @get(sample_count / 2) }
+
+pub inline fn Samples.move_each(edit self, move: fn(Point) -> Point) {
+  for i in 0..sample_count { @set(i, move(@get(i))) }
+}
+
+// This tests them all, since stopping early would take a branch for each.
+pub inline fn Samples.any(self, matches: fn(Point) -> Bool) -> Bool {
+  var count = 0
+  for i in 0..sample_count { count += Int(matches(@get(i))) }
+  count > 0
+}
+
+// Whether a straight edge can stand in for the samples. Each is compared with the place that's as
+// far along the edge, and not with the nearest. Otherwise the tip of a thin spike could be cut off,
+// since the samples on both of its sides lie close to the edge.
+pub fn Samples.is_straight(self, tolerance: F64) -> Bool {
+  for i in 1..sample_count - 1 {
+    error = @get(i) - @first().mix(@get(sample_count - 1), fraction(i))
+    if not (error.length_squared() <= tolerance * tolerance) { return false }
+  }
+
+  true
+}
+
+type Lane = Int where 0 <= it < sample_count
+
+inline fn fraction(i: Lane) -> F64 { F64(i) / F64(sample_count - 1) }
+
+inline fn Samples.get(self, i: Lane) -> Point { vec2(@xs[i], @ys[i]) }
+
+inline fn Samples.set(edit self, i: Lane, point: Point) {
+  @xs[i] = point.x
+  @ys[i] = point.y
+}
