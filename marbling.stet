@@ -3,6 +3,8 @@
 
 pub module
 
+must only panic explicitly
+
 import vectors { vec2 }
 import ./actions
 import ./deformations { Deformation }
@@ -22,6 +24,8 @@ pub type Bath<Ink> {
   pub readonly actions: List<Action<Ink>>,
   deformations: List<Deformation>,  // There's one for each action.
 }
+  claim @deformations.size == @actions.size
+  claim every i, action in @actions { identical(@deformations[i], Deformation.of(action)) }
 
 // The action at this index of the list has a number that's out of range.
 pub data BadAction { index: Size, field: Field }
@@ -32,6 +36,9 @@ BadAction is Shown {
 
 // Takes the actions in order, starting from a bare bath.
 pub fn Bath.of(take list: List<Action<Ink>>) -> Bath<Ink> fails BadAction {
+  claim fails == (old list).any(action => action.bad_field() is not none)
+  claim if succeeds { identical(result.actions, old list) }
+
   for index, action in list {
     if action.bad_field() is some(field) { fail BadAction { index, field } }
   }
@@ -42,6 +49,19 @@ pub fn Bath.of(take list: List<Action<Ink>>) -> Bath<Ink> fails BadAction {
 
 // Returns the ink at a point, or none where the bath is bare.
 pub fn Bath.ink_at(self, at: Point) -> read Ink? {
+  // There's always an answer, and any ink in it is one that was dropped.
+  claim never panics
+  claim terminates
+  claim if result is some(ink) {
+    any action in @actions { action is :drop(drop) and identical(drop.ink, ink) }
+  }
+
+  // Nothing shows through a drop that has just landed.
+  claim if @actions.last() is some(:drop(drop))
+      and (at - drop.center).length_squared() <= drop.radius * drop.radius {
+    result is some(ink) and identical(ink, drop.ink)
+  }
+
   index = try @origin(at).drop
   :drop(drop) = @actions[index] else panic("only a drop can't be undone")
   drop.ink
@@ -53,8 +73,19 @@ pub data Origin { drop: Size?, point: Point }
 
 // Follows a point back, by undoing the actions from last to first until it's inside a drop.
 pub fn Bath.origin(self, at: Point) -> Origin {
+  claim if result.drop is some(index) { index < @actions.size and @actions[index] is :drop(_) }
+  claim if @deformations.last() is some(newest) and newest.undo(at) is none {
+    result.drop == @deformations.size - 1
+  }
+
   var earlier = at
   for index, deformation in reverse @deformations {
+    invariant if index == @deformations.size {
+      identical(earlier, at)
+    } else {
+      @deformations[@deformations.size - 1].undo(at) is not none
+    }
+
     earlier = deformation.undo(earlier) else return Origin { drop: index, point: earlier }
   }
 
@@ -96,6 +127,17 @@ pub fn Bath.outlines<Ink: Copy>(
   tolerance: F64,
   max_points: Size = 1_000_000,
 ) -> List<Outline<Ink>> fails OutlineError {
+  claim never panics
+  claim terminates
+  claim if succeeds {
+    identical(result.map(outline => outline.ink), dropped_inks(@actions))
+  }
+
+  claim if succeeds { result.sum(outline => outline.points.size) <= max_points }
+  claim if succeeds {
+    every outline in result { outline.points.size >= 4 }
+  }
+
   finest = tracing.finest_tolerance(@deformations)
   if not (tolerance >= finest) { fail :tolerance_too_fine(finest) }
 
@@ -109,4 +151,9 @@ pub fn Bath.outlines<Ink: Copy>(
   }
 
   outlines
+}
+
+// The drops' inks, in order.
+pub spec fn dropped_inks<Ink: Copy>(list: [Action<Ink>]) -> [Ink] {
+  list.filter_map(action => if action is :drop(drop) { drop.ink } else { none })
 }

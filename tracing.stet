@@ -32,12 +32,20 @@ fn grain_of(deformations: [Deformation]) -> F64 {
 
 // Returns the outline of the drop at this index, or none if that takes more than `room` points.
 pub fn Tracer.trace(self, index: Size, center: Point, radius: F64, room: Size) -> List<Point>? {
+  require index < @deformations.size
+
+  claim if result is some(outline) { 4 <= outline.size <= room }
+
   var points = List<Point>()
 
   // The last of these is the next along the outline. Each will add at least one point.
   var pending = quarters(index + 1, center, radius).reversed()
 
   while pending.size > 0 {
+    invariant points.size + pending.size >= 4 and points.size <= room
+    invariant every waiting in pending { waiting.stage <= @deformations.size }
+    decreases (room - points.size, room + 1 - pending.size)
+
     if points.size + pending.size > room { return none }
     span = @advance(pending.remove(pending.size - 1))
     if @carry(span) is some(samples) and samples.is_straight(@tolerance) {
@@ -94,6 +102,8 @@ fn Span.samples(self) -> Samples {
 // half a circle. So a span that's too short to halve is moved on through the actions until they've
 // made it longer, and is described afresh there. If a drop did that, it's an arc around that drop.
 fn Tracer.advance(self, short: Span) -> Span {
+  require short.stage <= @deformations.size
+
   var span = short
   for deformation in @deformations[short.stage..] {
     if (span.end - span.start).length() > @grain { break }
@@ -111,6 +121,8 @@ fn Tracer.advance(self, short: Span) -> Span {
 // Returns where a span's samples are after the last action, or none if they're too far apart to
 // show what happened to it.
 simd fn Tracer.carry(self, span: Span) -> Samples? {
+  require span.stage <= @deformations.size
+
   var samples = span.samples()
   for deformation in @deformations[span.stage..] {
     if deformation.could_slip_between(samples) { return none }
