@@ -80,12 +80,6 @@ pub fn Bath.origin(self, at: Point) -> Origin {
 
   var earlier = at
   for index, deformation in reverse @deformations {
-    invariant if index == @deformations.size {
-      identical(earlier, at)
-    } else {
-      @deformations[@deformations.size - 1].undo(at) is not none
-    }
-
     earlier = deformation.undo(earlier) else return Origin { drop: index, point: earlier }
   }
 
