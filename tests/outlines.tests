@@ -1,4 +1,4 @@
-import marbling { Bath, point }
+import marbling { Bath, Comb, OutlineError, Swirl, point }
 import math { pi }
 import random
 import ./helpers { drop, stylus }
@@ -68,4 +68,35 @@ test "a tolerance that can't be met is refused" {
 test "a drop that's smaller than the gap between floats still has an outline" {
   outlines = Bath.of([drop(1, 1, 1e-30, 7)]).outlines(0.01)
   expect outlines[0].points == List.filled(4, point(1, 1))
+}
+
+fn pattern_at_scale(unit: F64) -> Bath<Int> {
+  Bath.of([
+    drop(0, 0, unit, 0),
+    drop(unit, 0, unit, 1),
+    :comb(Comb {
+      through: point(0, 0),
+      pull: point(unit, unit),
+      reach: unit / 8.0,
+      teeth: 3,
+      spacing: unit,
+    }),
+    :swirl(Swirl { center: point(0, unit), angle: 2, reach: unit, radius: unit }),
+  ])
+}
+
+// Scaling by a power of 2 doesn't change how anything is rounded.
+test "the largest and smallest units give the same pattern" {
+  unit = F64(2).powi(each(-160, 160))
+  scaled = pattern_at_scale(unit).outlines(0.01 * unit)
+  for i, outline in pattern_at_scale(1).outlines(0.01) {
+    expect scaled[i].points == outline.points.map(at => at * unit)
+  }
+}
+
+test "a failure says what to change" {
+  expect "{OutlineError.out_of_points(3)}"
+    == "ran out of points on action 3's outline: raise max_points or the tolerance"
+  expect "{OutlineError.tolerance_too_fine(0.5)}"
+    == "the tolerance has to be at least 0.5 for these actions"
 }

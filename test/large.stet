@@ -1,0 +1,47 @@
+// Traces a pattern of 400,000 points, and one that uses up the default budget of a million.
+
+import marbling { Action, Bath, Comb, Drop, OutlineError, Swirl, point }
+import random
+
+fn sprinkled(count: Size) -> List<Action<Int>> {
+  var rng = random.new(1), actions = List<Action<Int>>()
+  for ink in 0..count {
+    actions.push(:drop(Drop { center: point(rng.float(), rng.float()) * 1000.0, radius: 30, ink }))
+  }
+
+  actions
+}
+
+fn trace_many_drops() {
+  comb = Comb { through: point(500, 0), pull: point(0, 80), reach: 8, teeth: 60, spacing: 30 }
+  outlines = Bath.of(sprinkled(100) + [:comb(comb)]).outlines(0.0002)
+  if outlines.map(outline => outline.ink) != List.filled_by(100, i => i) {
+    panic("an outline is out of place")
+  }
+
+  Console.print("100 drops took {outlines.sum(outline => outline.points.size)} points")
+}
+
+// Stirring with two vortices in turn makes an outline's length grow exponentially.
+fn run_out_of_points() {
+  var actions = sprinkled(1)
+  for turn in 0..20 {
+    actions.push(:swirl(Swirl {
+      center: point(F64(400 + turn % 2 * 200), 500),
+      angle: 12,
+      reach: 400,
+    }))
+  }
+
+  _ = Bath.of(actions).outlines(0.1) catch e {
+    if e is not OutlineError.out_of_points(0) { fail e }
+    return
+  }
+
+  panic("the budget should have run out")
+}
+
+fn main() {
+  trace_many_drops()
+  run_out_of_points()
+}
