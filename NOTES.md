@@ -15,3 +15,17 @@
 5. I never get more points than my budget, and I'm told if it wasn't enough.
 6. Painting the outlines in order gives the same picture as asking for each point's ink, except
    close to an edge.
+
+## Other rules
+- A point that's exactly on a drop's rim has that drop's ink.
+- Whatever is at a drop's very center is carried to the rim, on the side toward +x.
+- An outline that passes through a later drop's center follows that drop's rim, on one side or the
+  other. The picture is the same either way.
+- A point with a NaN or an infinite coordinate is bare.
+- Coordinates run from -1e50 to 1e50, lengths from 1e-50 to 1e50 and angles from -1e15 to 1e15, so
+  that the arithmetic can't overflow. A swirl's radius and a comb's pull may be 0, and a single
+  tooth's spacing is ignored.
+- The finest tolerance is 1e-12 of the pattern's extent from the origin, times the steepness of its
+  steepest stroke, which for a comb is about `pull` over `reach`. The failure gives the number.
+- An outline's points run from the x axis toward y, and its first point isn't repeated at the end.
+- Indexes, in failures and in `origin`, count all the actions from 0, and not just the drops.
