@@ -3,7 +3,7 @@
 
 import vectors { vec2 }
 import ./actions { Action, Comb, Point, Swirl }
-import ./samples { Samples }
+import ./samples { Corner, Samples }
 
 // An action without its ink, and with whatever can be worked out ahead of time.
 pub type Deformation = spread(Spread) | shear(Shear) | twist(Swirl)
@@ -62,6 +62,16 @@ pub inline fn Deformation.could_slip_between(self, samples: Samples) -> Bool {
       limit = max(swirl.reach, (distance - swirl.radius).abs() / 2.0)
       samples.any(sample => ((sample - swirl.center).length() - distance).abs() > limit)
     }
+  }
+}
+
+// A stroke leaves a sharp corner wherever a tooth or the stylus crosses a curve. Its tip can be
+// much further from an edge than the samples beside it are, so it has to be measured too.
+pub inline fn Deformation.add_corners(self, samples: Samples, edit corners: List<Corner>) {
+  match self {
+    :spread(_) => {}
+    :shear(shear) => samples.add_corners(edit corners, (start, end) => shear.crossing(start, end))
+    :twist(swirl) => samples.add_corners(edit corners, (start, end) => crossing(swirl, start, end))
   }
 }
 
@@ -159,10 +169,38 @@ inline fn Shear.distance_to_tooth(self, side: F64) -> F64 {
   (spacings - spacings.round_half_even()).abs() * @spacing
 }
 
+// Returns the fraction of the way along a line at which a tooth crosses it, if one does. The line
+// is too short for two, or they could have slipped between the samples.
+inline fn Shear.crossing(self, start: Point, end: Point) -> F64? {
+  (first, last) = (@side(start), @side(end))
+  tooth = @nearest_tooth((first + last) / 2.0)
+  if (first < tooth) == (last < tooth) { return none }
+  (tooth - first) / (last - first)
+}
+
+inline fn Shear.nearest_tooth(self, side: F64) -> F64 {
+  if side.abs() >= @half_width { return side.clamp(-@half_width, @half_width) }
+  ((side / @spacing - @phase).round_half_even() + @phase) * @spacing
+}
+
 // A swirl turns each circle around its center as a whole, so a point stays as far from the stylus
 // as it was.
 inline fn twist(swirl: Swirl, point: Point) -> Point {
   offset = point - swirl.center
   angle = swirl.angle * (-(offset.length() - swirl.radius).abs() / swirl.reach).exp()
   swirl.center + offset.rotate(vec2(angle.cos(), angle.sin()))
+}
+
+// Returns the fraction of the way along a line at which it enters or leaves a swirl's circle, if
+// just one of its ends is inside.
+inline fn crossing(swirl: Swirl, start: Point, end: Point) -> F64? {
+  (offset, line) = (start - swirl.center, end - start)
+  excess = offset.length_squared() - swirl.radius * swirl.radius
+  ends_inside = (end - swirl.center).length_squared() < swirl.radius * swirl.radius
+  if (excess < 0.0) == ends_inside { return none }
+
+  // This solves |offset + line * fraction| = radius. Rounding could put that just past an end.
+  outward = offset.dot(line)
+  root = max(outward * outward - line.length_squared() * excess, 0.0).sqrt()
+  (((if ends_inside { -root } else { root }) - outward) / line.length_squared()).clamp(0.0, 1.0)
 }

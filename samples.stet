@@ -30,16 +30,46 @@ pub inline fn Samples.any(self, matches: fn(Point) -> Bool) -> Bool {
   count > 0
 }
 
-// Whether a straight edge can stand in for the samples. Each is compared with the place that's as
-// far along the edge, and not with the nearest. Otherwise the tip of a thin spike could be cut off,
-// since the samples on both of its sides lie close to the edge.
-pub fn Samples.is_straight(self, tolerance: F64) -> Bool {
+// A sharp bend that's between two samples, and its fraction of the way along the whole curve.
+pub data Corner { point: Point, fraction: F64 }
+
+// `crossing` is given each two neighbors, and says how far from one to the other a corner is.
+pub inline fn Samples.add_corners(
+  self,
+  edit corners: List<Corner>,
+  crossing: fn(Point, Point) -> F64?,
+) {
+  // Reading the samples one at a time in the loop below would make all tracing a tenth slower.
+  var points = [vec2(0.0, 0.0); sample_count]
+  for i in 0..sample_count { points[i] = @get(i) }
+
+  for i in 1..sample_count {
+    share = crossing(points[i - 1], points[i]) else continue
+    corners.push(Corner {
+      point: points[i - 1].mix(points[i], share),
+      fraction: fraction(i - 1) + share * fraction(1),
+    })
+  }
+}
+
+// All the places at which a piece of an outline is measured.
+pub data Curve { samples: Samples, corners: List<Corner> }
+
+// Whether a straight edge can stand in for the curve.
+pub fn Curve.is_straight(self, tolerance: F64) -> Bool {
   for i in 1..sample_count - 1 {
-    error = @get(i) - @first().mix(@get(sample_count - 1), fraction(i))
-    if not (error.length_squared() <= tolerance * tolerance) { return false }
+    if not @samples.edge_passes(@samples.get(i), fraction(i), tolerance) { return false }
   }
 
-  true
+  @corners.all(corner => @samples.edge_passes(corner.point, corner.fraction, tolerance))
+}
+
+// A point is compared with the place that's as far along the edge, and not with the nearest.
+// Otherwise the tip of a thin spike could be cut off, since the samples on both of its sides lie
+// close to the edge.
+inline fn Samples.edge_passes(self, point: Point, along: F64, tolerance: F64) -> Bool {
+  error = point - @first().mix(@get(sample_count - 1), along)
+  error.length_squared() <= tolerance * tolerance
 }
 
 type Lane = Int where 0 <= it < sample_count

@@ -4,7 +4,7 @@
 import vectors { vec2 }
 import ./actions { Point }
 import ./deformations { Deformation }
-import ./samples { Samples }
+import ./samples { Corner, Curve, Samples }
 
 pub type Tracer {
   deformations: [Deformation],
@@ -48,8 +48,8 @@ pub fn Tracer.trace(self, index: Size, center: Point, radius: F64, room: Size) -
 
     if points.size + pending.size > room { return none }
     span = @advance(pending.remove(pending.size - 1))
-    if @carry(span) is some(samples) and samples.is_straight(@tolerance) {
-      points.push(samples.first())
+    if @carry(span) is some(curve) and curve.is_straight(@tolerance) {
+      points.push(curve.samples.first())
     } else {
       middle = span.at(0.5)
       pending.push(Span { ..span, start: middle })
@@ -118,16 +118,18 @@ fn Tracer.advance(self, short: Span) -> Span {
   span
 }
 
-// Returns where a span's samples are after the last action, or none if they're too far apart to
-// show what happened to it.
-simd fn Tracer.carry(self, span: Span) -> Samples? {
+// Returns where a span's samples and corners are after the last action, or none if the samples are
+// too far apart to show what happened to it.
+simd fn Tracer.carry(self, span: Span) -> Curve? {
   require span.stage <= @deformations.size
 
-  var samples = span.samples()
+  var samples = span.samples(), corners = List<Corner>()
   for deformation in @deformations[span.stage..] {
     if deformation.could_slip_between(samples) { return none }
+    deformation.add_corners(samples, edit corners)
     deformation.apply_to_each(edit samples)
+    for edit corner in corners { corner.point = deformation.apply(corner.point) }
   }
 
-  samples
+  Curve { samples, corners }
 }

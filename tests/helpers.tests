@@ -1,5 +1,9 @@
 import marbling { Action, Bath, Comb, Drop, Field, Point, point }
 
+// The error is only measured at a few places on each edge, so it can be a little more between them.
+// This is how many tolerances README.md allows for that.
+pub const leeway = 1.2
+
 pub fn drop(x: F64, y: F64, radius: F64, ink: Int) -> Action<Int> {
   :drop(Drop { center: point(x, y), radius, ink })
 }

@@ -4,7 +4,7 @@
 import marbling { Action, Bath, Comb, Outline, Point, Swirl, point }
 import math { pi }
 import random
-import ./helpers { drop, stylus }
+import ./helpers { drop, leeway, stylus }
 import ./model { any_actions, any_point, between, from_polar, moved_by_all }
 import ./polygons { area, distance_to_edge, painted_ink, perimeter }
 
@@ -53,7 +53,7 @@ fn first_outline(actions: [Action<Int>]) -> List<Point> {
 test "a very fine stylus draws its needle out to the tip" {
   x = F64(each(1..20)) / 21.0
   outline = first_outline([drop(0, 0, 1, 0), stylus(x, 2, 1e-6)])
-  expect distance_to_edge(outline, point(x, (1.0 - x * x).sqrt() + 2.0)) <= 1.5 * tolerance
+  expect distance_to_edge(outline, point(x, (1.0 - x * x).sqrt() + 2.0)) <= leeway * tolerance
 }
 
 test "every tooth of a fine comb leaves its mark" {
@@ -61,7 +61,7 @@ test "every tooth of a fine comb leaves its mark" {
   outline = first_outline([drop(0, 0, 1, 0), :comb(comb)])
   for tooth in -19..=19 {
     x = F64(tooth) * 0.05
-    expect distance_to_edge(outline, point(x, (1.0 - x * x).sqrt() + 1.0)) <= 1.5 * tolerance
+    expect distance_to_edge(outline, point(x, (1.0 - x * x).sqrt() + 1.0)) <= leeway * tolerance
   }
 }
 
@@ -69,7 +69,7 @@ test "a very fine swirl draws its needle out to the tip" {
   // Its circle crosses the rim at (0.5, sqrt(0.75)), a third of a turn around from the x axis.
   swirl = Swirl { center: point(1, 0), radius: 1, angle: -pi / 2.0, reach: 1e-6 }
   outline = first_outline([drop(0, 0, 1, 0), :swirl(swirl)])
-  expect distance_to_edge(outline, from_polar(point(1, 0), 1, pi / 6.0)) <= 1.5 * tolerance
+  expect distance_to_edge(outline, from_polar(point(1, 0), 1, pi / 6.0)) <= leeway * tolerance
 }
 
 test "a drop that would fit between two samples still dents the outline" {
@@ -84,7 +84,6 @@ test "a stroke of no length adds no points" {
   expect first_outline([drop(0, 0, 1, 0), :comb(idle)]) == first_outline([drop(0, 0, 1, 0)])
 }
 
-// The error is only measured at a few places on each edge, so it can be a little more between them.
 test "the whole of each rim ends up close to its outline" (seed: u64) {
   var rng = random.new(seed)
   actions = any_actions(edit rng)
@@ -93,7 +92,7 @@ test "the whole of each rim ends up close to its outline" (seed: u64) {
     for _ in 0..50 {
       start = from_polar(drop.center, drop.radius, between(edit rng, 0, 2.0 * pi))
       end = moved_by_all(actions[outline.ink + 1..], start)
-      expect distance_to_edge(outline.points, end) <= 1.5 * tolerance
+      expect distance_to_edge(outline.points, end) <= leeway * tolerance
     }
   }
 }

@@ -19,14 +19,17 @@ pub fn perimeter(polygon: [Point]) -> F64 {
 
 pub fn distance_to_edge(polygon: [Point], at: Point) -> F64 {
   var least = F64.infinity()
-  for i, start in polygon {
-    edge = polygon[(i + 1) % polygon.size] - start
-    along = (at - start).dot(edge)
-    fraction = if along <= 0.0 { 0.0 } else { min(along / edge.length_squared(), 1.0) }
-    least = min(least, (start + edge * fraction - at).length())
-  }
-
+  for i in 0..polygon.size { least = min(least, distance_to_one_edge(polygon, i, at)) }
   least
+}
+
+// Edge i starts at point i, and the count goes on around the polygon.
+pub fn distance_to_one_edge(polygon: [Point], i: Int, at: Point) -> F64 {
+  start = polygon[i % polygon.size]
+  edge = polygon[(i + 1) % polygon.size] - start
+  along = (at - start).dot(edge)
+  fraction = if along <= 0.0 { 0.0 } else { min(along / edge.length_squared(), 1.0) }
+  (start + edge * fraction - at).length()
 }
 
 // Returns the ink that shows at a point once the outlines have been painted in order.

@@ -1,0 +1,117 @@
+// Follows the whole of a drop's true edge, in steps that are too short to jump over a spike.
+
+import marbling { Action, Bath, Comb, Point, Swirl, point }
+import math { pi }
+import random
+import ./helpers { drop, leeway }
+import ./model { any_stroke, between, from_polar, moved_by_all }
+import ./polygons { distance_to_edge, distance_to_one_edge }
+
+// Returns a place on the first drop's true edge that's too far from its outline, if there is one.
+pub fn stray_point(actions: [Action<Int>], tolerance: F64) -> Point? {
+  :drop(first) = actions[0] else panic("the pattern starts with a drop")
+  outline = Bath.of(actions).outlines(tolerance)[0].points
+
+  var bearing = 0.0, step = 0.0, edge = 0, last = outline[0]
+  while bearing < 2.0 * pi {
+    at = moved_by_all(actions[1..], from_polar(first.center, first.radius, bearing + step))
+    if (at - last).length() > tolerance / 2.0 and step > 1e-14 {
+      step /= 2.0
+      continue
+    }
+
+    edge = nearby_edge(outline, edge, at, leeway * tolerance) else return at
+    (bearing, last) = (bearing + step, at)
+    step = (step * 1.1).clamp(1e-14, 0.005)
+  }
+
+  none
+}
+
+// It's nearly always the edge that was found last time, or the next.
+fn nearby_edge(outline: [Point], from: Int, at: Point, limit: F64) -> Int? {
+  for edge in from..from + outline.size {
+    if distance_to_one_edge(outline, edge, at) <= limit { return edge % outline.size }
+  }
+
+  none
+}
+
+// This was 1.71 tolerances out when only the evenly spaced samples were measured.
+test "a corner between two samples isn't cut off where a swirl's bend hides it" {
+  actions = [
+    drop(0, 0, 10, 0),
+    :swirl(Swirl {
+      center: point(1.8644, -12.9515),
+      angle: -3.0744,
+      reach: 0.3669,
+      radius: 7.4854,
+    }),
+    :comb(Comb {
+      through: point(-2.3426, 4.2869),
+      pull: point(5.2962, 24.2545),
+      reach: 5.6986,
+      teeth: 3,
+      spacing: 2.0181,
+    }),
+  ]
+
+  tip = moved_by_all(actions[1..], from_polar(point(0, 0), 10, 1.474605))
+  expect distance_to_edge(Bath.of(actions).outlines(0.05)[0].points, tip) <= 0.05
+  expect stray_point(actions, 0.05) is none
+}
+
+// Three strokes, a hair apart, cancel everywhere but on the middle one's line.
+const hair = 1e-3
+const canceling: List<(F64, F64)> = [(-hair, 1.0), (0.0, -2.0), (hair, 1.0)]
+
+test "a needle that's left by combs which nearly cancel is drawn out to its tip" {
+  teeth = each(1, 2, 3)
+  tooth = each(0..teeth)
+  x = each(0.1, 0.33, 0.8)
+  middle = x + (F64(teeth - 1) / 2.0 - F64(tooth)) * 3.0
+
+  var actions: List<Action<Int>> = [drop(0, 0, 1, 0)]
+  for (offset, strength) in canceling {
+    through = point(middle + offset, 0)
+    actions.push(:comb(Comb {
+      through,
+      pull: point(0, strength * 100.0),
+      reach: 1,
+      teeth,
+      spacing: 3,
+    }))
+  }
+
+  tip = moved_by_all(actions[1..], point(x, (1.0 - x * x).sqrt()))
+  expect tip.length() < 0.95
+  expect distance_to_edge(Bath.of(actions).outlines(0.01)[0].points, tip) <= leeway * 0.01
+}
+
+test "a needle that's left by swirls which nearly cancel is drawn out to its tip" {
+  // The rim enters the swirls' circle at one of these, and leaves it at the other.
+  bearing = each(0.4, 1.1, 2.0) * each(1.0, -1.0)
+  center = point(2, 0)
+  start = from_polar(point(0, 0), 1, bearing)
+
+  var actions: List<Action<Int>> = [drop(0, 0, 1, 0)]
+  for (offset, strength) in canceling {
+    radius = (start - center).length() + offset
+    actions.push(:swirl(Swirl { center, angle: strength * 50.0, reach: 1, radius }))
+  }
+
+  tip = moved_by_all(actions[1..], start)
+  expect (tip.length() - 1.0).abs() > 0.05
+  expect distance_to_edge(Bath.of(actions).outlines(0.01)[0].points, tip) <= leeway * 0.01
+}
+
+test "a swirl that runs along a rim leaves no corners in it" {
+  along = Swirl { center: point(0, 0), angle: 1, reach: 1e-4, radius: 1 }
+  expect Bath.of([drop(0, 0, 1, 0), :swirl(along)]).outlines(0.01)[0].points.size == 32
+}
+
+test "no part of a rim strays from its outline, whatever the strokes" (seed: u64) {
+  var rng = random.new(seed)
+  actions = [drop(0, 0, 1.5, 0), any_stroke(edit rng), any_stroke(edit rng), any_stroke(edit rng)]
+  expect stray_point(actions, between(edit rng, 0.01, 0.05)) is none
+}
