@@ -27,5 +27,7 @@
   tooth's spacing is ignored.
 - The finest tolerance is 1e-12 of the pattern's extent from the origin, times the steepness of its
   steepest stroke, which for a comb is about `pull` over `reach`. The failure gives the number.
+- Every turn of a spiral is traced, however coarse the tolerance, so a swirl of very many turns can
+  use up the budget.
 - An outline's points run from the x axis toward y, and its first point isn't repeated at the end.
 - Indexes, in failures and in `origin`, count all the actions from 0, and not just the drops.

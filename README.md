@@ -51,9 +51,10 @@ A Comb's or a Swirl's `reversed()` is the stroke that undoes it.
 | `carry(point, first = 0)` | Returns where a point ends up after the actions from index `first` on. |
 
 An edge's error is measured after the last action, at six places along it and at each corner that a
-tooth or a stylus left between them. The edge is split if any is over the tolerance, or if a tooth or
-a drop could have slipped between them. Between those places the error can be a little more: the
-tests allow 1.2 times the tolerance. Outlines that lie closer together than that may cross.
+tooth or a stylus left between them. The edge is split if any is over the tolerance, or if a tooth, a
+drop or a turn of a spiral could have slipped between them. Between those places the error can be a
+little more: the tests allow 1.2 times the tolerance. Outlines that lie closer together than that may
+cross.
 
 `ink_at` takes time in proportion to the number of actions, and `outlines` to that times the number
 of points. The demo has 125 actions, and takes under a second for its 119,000 points or its 540,000

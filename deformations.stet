@@ -1,6 +1,7 @@
 // How each action moves the ink that's already on the bath, and how to undo that. All of them keep
 // areas as they are.
 
+import math { pi }
 import vectors { vec2 }
 import ./actions { Action, Comb, Point, Swirl }
 import ./samples { Corner, Samples }
@@ -44,7 +45,7 @@ pub fn Deformation.undo(self, point: Point) -> Point? {
 }
 
 // Whether samples along a curve are so far apart that this could bend the curve between two of
-// them, and barely move either. A fine tooth or a small drop can do that.
+// them, and barely move either. A fine tooth, a small drop or a tight spiral can do that.
 pub inline fn Deformation.could_slip_between(self, samples: Samples) -> Bool {
   middle = samples.middle()
   match self {
@@ -60,9 +61,23 @@ pub inline fn Deformation.could_slip_between(self, samples: Samples) -> Bool {
     :twist(swirl) => {
       distance = (middle - swirl.center).length()
       limit = max(swirl.reach, (distance - swirl.radius).abs() / 2.0)
-      samples.any(sample => ((sample - swirl.center).length() - distance).abs() > limit)
+
+      // Samples that are turned whole turns apart can land in a straight row. Their turns are slow
+      // to work out, and within this distance they can't differ by even half a turn.
+      safe = min(limit, pi * swirl.reach / swirl.angle.abs())
+      if not strays_radially(samples, swirl.center, safe) { return false }
+
+      angle = turn(swirl, middle)
+      strays_radially(samples, swirl.center, limit)
+        or samples.any(sample => (turn(swirl, sample) - angle).abs() > pi)
     }
   }
+}
+
+// Whether any sample is this much nearer to a center, or further from it, than the middle one.
+inline fn strays_radially(samples: Samples, center: Point, limit: F64) -> Bool {
+  distance = (samples.middle() - center).length()
+  samples.any(sample => ((sample - center).length() - distance).abs() > limit)
 }
 
 // A stroke leaves a sharp corner wherever a tooth or the stylus crosses a curve. Its tip can be
@@ -186,9 +201,13 @@ inline fn Shear.nearest_tooth(self, side: F64) -> F64 {
 // A swirl turns each circle around its center as a whole, so a point stays as far from the stylus
 // as it was.
 inline fn twist(swirl: Swirl, point: Point) -> Point {
-  offset = point - swirl.center
-  angle = swirl.angle * (-(offset.length() - swirl.radius).abs() / swirl.reach).exp()
-  swirl.center + offset.rotate(vec2(angle.cos(), angle.sin()))
+  angle = turn(swirl, point)
+  swirl.center + (point - swirl.center).rotate(vec2(angle.cos(), angle.sin()))
+}
+
+// Returns the angle through which a swirl turns the ink at a point.
+inline fn turn(swirl: Swirl, point: Point) -> F64 {
+  swirl.angle * (-((point - swirl.center).length() - swirl.radius).abs() / swirl.reach).exp()
 }
 
 // Returns the fraction of the way along a line at which it enters or leaves a swirl's circle, if

@@ -105,6 +105,25 @@ test "a needle that's left by swirls which nearly cancel is drawn out to its tip
   expect distance_to_edge(Bath.of(actions).outlines(0.01)[0].points, tip) <= leeway * 0.01
 }
 
+// This was 2.6 tolerances out, since the samples of one span were each a whole turn from the next.
+test "a tight spiral doesn't pass for a straight edge" {
+  vortex = Swirl {
+    center: point(-0.2679, 0.17785),
+    angle: 22548.6 * each(1.0, -1.0),
+    reach: 30.8526,
+  }
+
+  expect stray_point([drop(0, 0, 0.30675, 0), :swirl(vortex)], 0.0347) is none
+}
+
+test "every turn of a spiral is traced, however coarse the tolerance" {
+  // The drop reaches from 1 to 3 away from the vortex, and both of its sides are wound up.
+  angle = each(500.0, -2000.0)
+  turns = 2.0 * angle.abs() * (F64(-0.1).exp() - F64(-0.3).exp()) / (2.0 * pi)
+  bath = Bath.of([drop(2, 0, 1, 0), :swirl(Swirl { center: point(0, 0), angle, reach: 10 })])
+  expect F64(bath.outlines(F64.infinity())[0].points.size) >= turns
+}
+
 test "a swirl that runs along a rim leaves no corners in it" {
   along = Swirl { center: point(0, 0), angle: 1, reach: 1e-4, radius: 1 }
   expect Bath.of([drop(0, 0, 1, 0), :swirl(along)]).outlines(0.01)[0].points.size == 32
