@@ -105,6 +105,20 @@ test "a needle that's left by swirls which nearly cancel is drawn out to its tip
   expect distance_to_edge(Bath.of(actions).outlines(0.01)[0].points, tip) <= leeway * 0.01
 }
 
+// The pulls of such teeth blend into a shallow ripple, which a few samples could all miss.
+test "teeth that are closer together than their reach each leave their ripple" {
+  spacing = F64(each(5..12)) / 100.0
+  comb = Comb { through: point(0, 0), pull: point(0, 3), reach: 0.4, teeth: 99, spacing }
+  actions = [drop(0, 0, 1, 0), :comb(comb)]
+  expect stray_point(actions, spacing * spacing) is none
+
+  // Even where the ripple is within the tolerance, no edge reaches across three teeth.
+  outline = Bath.of(actions).outlines(F64.infinity())[0].points
+  for i, start in outline {
+    expect (outline[(i + 1) % outline.size].x - start.x).abs() < 2.0 * spacing
+  }
+}
+
 // This was 2.6 tolerances out, since the samples of one span were each a whole turn from the next.
 test "a tight spiral doesn't pass for a straight edge" {
   vortex = Swirl {
