@@ -90,6 +90,15 @@ pub inline fn Deformation.add_corners(self, samples: Samples, edit corners: List
   }
 }
 
+// Whether this leaves a corner in a short line.
+pub fn Deformation.creases(self, start: Point, end: Point) -> Bool {
+  match self {
+    :spread(_) => false
+    :shear(shear) => shear.crossing(start, end) is not none
+    :twist(swirl) => crossing(swirl, start, end) is not none
+  }
+}
+
 // Returns about how large the coordinates get as this is worked out, which sets how coarsely
 // they're rounded.
 pub fn Deformation.extent(self) -> F64 {

@@ -24,10 +24,12 @@ pub fn finest_tolerance(deformations: [Deformation]) -> F64 {
 }
 
 // This is a few thousand times the gap between floats.
+const grain_per_extent = 1e-12
+
 fn grain_of(deformations: [Deformation]) -> F64 {
   var extent = 0.0
   for deformation in deformations { extent = max(extent, deformation.extent()) }
-  extent * 1e-12
+  extent * grain_per_extent
 }
 
 // Returns the outline of the drop at this index, or none if that takes more than `room` points.
@@ -106,7 +108,14 @@ fn Tracer.advance(self, short: Span) -> Span {
 
   var span = short
   for deformation in @deformations[short.stage..] {
-    if (span.end - span.start).length() > @grain { break }
+    length = (span.end - span.start).length()
+    if length > @grain { break }
+
+    // Describing it afresh would cut off a corner, and later strokes could magnify the loss. So
+    // such a span is halved until only some twenty floats are left.
+    least = max(@grain, span.start.length() * grain_per_extent) / 256.0
+    if length > least and deformation.creases(span.start, span.end) { break }
+
     span = Span {
       start: deformation.apply(span.start),
       end: deformation.apply(span.end),
