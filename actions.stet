@@ -54,6 +54,9 @@ const widest_angle = 1e15
 
 // Returns the first field that's out of range, or none if the action can be used.
 pub fn Action.bad_field(self) -> Field? {
+  claim (result is none) == @is_usable()
+  claim if result is some(field) { not @is_in_range(field) }
+
   match self {
     :drop(drop) => {
       if not is_position(drop.center) { return :center }
@@ -80,3 +83,29 @@ pub fn Action.bad_field(self) -> Field? {
 fn is_position(point: Point) -> Bool { point.x.abs() <= longest and point.y.abs() <= longest }
 
 fn is_length(length: F64) -> Bool { shortest <= length <= longest }
+
+pub spec fn Action.is_usable(self) -> Bool {
+  every field: Field { @is_in_range(field) }
+}
+
+// The limits as NOTES.md gives them. They're written out again so that a slip above is caught.
+pub spec fn Action.is_in_range(self, field: Field) -> Bool {
+  match (self, field) {
+    (:drop(drop), :center) => coordinates_fit(drop.center)
+    (:drop(drop), :radius) => 1e-50 <= drop.radius <= 1e50
+    (:comb(comb), :through) => coordinates_fit(comb.through)
+    (:comb(comb), :pull) => coordinates_fit(comb.pull)
+    (:comb(comb), :reach) => 1e-50 <= comb.reach <= 1e50
+    (:comb(comb), :teeth) => comb.teeth >= 1
+    (:comb(comb), :spacing) => comb.teeth <= 1 or 1e-50 <= comb.spacing <= 1e50
+    (:swirl(swirl), :center) => coordinates_fit(swirl.center)
+    (:swirl(swirl), :angle) => -1e15 <= swirl.angle <= 1e15
+    (:swirl(swirl), :reach) => 1e-50 <= swirl.reach <= 1e50
+    (:swirl(swirl), :radius) => swirl.radius == 0.0 or 1e-50 <= swirl.radius <= 1e50
+    else => true  // The action has no such field.
+  }
+}
+
+spec fn coordinates_fit(point: Point) -> Bool {
+  -1e50 <= point.x <= 1e50 and -1e50 <= point.y <= 1e50
+}

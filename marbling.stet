@@ -36,8 +36,15 @@ BadAction is Shown {
 
 // Takes the actions in order, starting from a bare bath.
 pub fn Bath.of(take list: List<Action<Ink>>) -> Bath<Ink> fails BadAction {
-  claim fails == (old list).any(action => action.bad_field() is not none)
+  claim succeeds == every action in old list { action.is_usable() }
   claim if succeeds { identical(result.actions, old list) }
+
+  // A failure names the first action that can't be used, and a field of it that's out of range.
+  claim if fails BadAction { index, field } {
+    index < (old list).size
+      and not (old list)[index].is_in_range(field)
+      and every action in (old list)[..index] { action.is_usable() }
+  }
 
   for index, action in list {
     if action.bad_field() is some(field) { fail BadAction { index, field } }
