@@ -26,6 +26,14 @@ pub fn Deformation.apply(self, point: Point) -> Point {
   }
 }
 
+// Where a point ends up after all the deformations from index `first` on.
+pub spec fn carried(deformations: [Deformation], first: Int, point: Point) -> Point {
+  decreases deformations.size - first
+
+  if not (0 <= first < deformations.size) { return point }
+  carried(deformations, first + 1, deformations[first].apply(point))
+}
+
 // Does what `apply` does to each sample, to the last bit.
 pub inline fn Deformation.apply_to_each(self, edit samples: Samples) {
   match self {

@@ -7,7 +7,7 @@ must only panic explicitly
 
 import vectors { vec2 }
 import ./actions
-import ./deformations { Deformation }
+import ./deformations { Deformation, carried }
 import ./tracing { Tracer }
 
 pub type Point = actions.Point
@@ -63,6 +63,13 @@ pub fn Bath.ink_at(self, at: Point) -> read Ink? {
     any action in @actions { action is :drop(drop) and identical(drop.ink, ink) }
   }
 
+  // It's the ink of the drop that undoing the actions arrives at, and is bare only if there's none.
+  claim match @undone(@actions.size, at).drop {
+    some(index) =>
+      @actions[index] is :drop(drop) and result is some(ink) and identical(ink, drop.ink)
+    none => result is none
+  }
+
   // Nothing shows through a drop that has just landed.
   claim if @actions.last() is some(:drop(drop))
       and (at - drop.center).length_squared() <= drop.radius * drop.radius {
@@ -80,6 +87,7 @@ pub data Origin { drop: Size?, point: Point }
 
 // Follows a point back, by undoing the actions from last to first until it's inside a drop.
 pub fn Bath.origin(self, at: Point) -> Origin {
+  claim identical(result, @undone(@actions.size, at))
   claim if result.drop is some(index) { index < @actions.size and @actions[index] is :drop(_) }
   claim if @deformations.last() is some(newest) and newest.undo(at) is none {
     result.drop == @deformations.size - 1
@@ -93,9 +101,22 @@ pub fn Bath.origin(self, at: Point) -> Origin {
   Origin { drop: none, point: earlier }
 }
 
+// Where the ink that was at a point after the first `count` actions came from.
+pub spec fn Bath.undone(self, count: Size, at: Point) -> Origin {
+  if not (0 < count <= @actions.size) { return Origin { drop: none, point: at } }
+  newest = @actions[count - 1]
+  if newest is :drop(drop) and (at - drop.center).length_squared() <= drop.radius * drop.radius {
+    return Origin { drop: count - 1, point: at }
+  }
+
+  @undone(count - 1, Deformation.of(newest).undo(at) else at)
+}
+
 // Follows a point forward through the actions from index `first` on, and returns where it ends up.
 pub fn Bath.carry(self, start: Point, first: Size = 0) -> Point {
   require first <= @actions.size
+
+  claim identical(result, carried(@deformations, first, start))
 
   var later = start
   for deformation in @deformations[first..] { later = deformation.apply(later) }
