@@ -4,7 +4,7 @@
 import math { pi }
 import vectors { vec2 }
 import ./actions { Action, Comb, Point, Swirl }
-import ./samples { Corner, Samples }
+import ./samples { Corner, Samples, sample_count }
 
 // An action without its ink, and with whatever can be worked out ahead of time.
 pub type Deformation = spread(Spread) | shear(Shear) | twist(Swirl)
@@ -36,6 +36,8 @@ pub spec fn carried(deformations: [Deformation], first: Int, point: Point) -> Po
 
 // Does what `apply` does to each sample, to the last bit.
 pub inline fn Deformation.apply_to_each(self, edit samples: Samples) {
+  claim every i in 0..sample_count { identical(samples.get(i), @apply((old samples).get(i))) }
+
   match self {
     :spread(spread) => samples.move_each(point => spread.apply(point))
     :shear(shear) => samples.move_each(point => point + shear.shift(point))

@@ -160,6 +160,11 @@ pub fn Bath.outlines<Ink: Copy>(
     every outline in result { outline.points.size >= 4 }
   }
 
+  // No edge has a measured error above the tolerance.
+  claim if succeeds {
+    every index in 0..@actions.size { @is_outlined(index, result, tolerance) }
+  }
+
   finest = tracing.finest_tolerance(@deformations)
   if not (tolerance >= finest) { fail :tolerance_too_fine(finest) }
 
@@ -173,6 +178,19 @@ pub fn Bath.outlines<Ink: Copy>(
   }
 
   outlines
+}
+
+// Whether the action at this index, if it's a drop, has an outline that's within the tolerance.
+pub spec fn Bath.is_outlined<Ink: Copy>(
+  self,
+  index: Int,
+  outlines: [Outline<Ink>],
+  tolerance: F64,
+) -> Bool {
+  some(:drop(drop)) = @actions.get(index) else return true
+  outline = outlines.get(dropped_inks(@actions[..index]).size) else return false
+  tracer = Tracer(@deformations, tolerance)
+  tracer.is_accurate(outline.points, tracer.edges(index, drop.center, drop.radius))
 }
 
 // The drops' inks, in order.

@@ -57,11 +57,28 @@ pub data Curve { samples: Samples, corners: List<Corner> }
 
 // Whether a straight edge can stand in for the curve.
 pub fn Curve.is_straight(self, tolerance: F64) -> Bool {
+  claim result == @is_within(tolerance)
+
   for i in 1..sample_count - 1 {
     if not @samples.edge_passes(@samples.get(i), fraction(i), tolerance) { return false }
   }
 
   @corners.all(corner => @samples.edge_passes(corner.point, corner.fraction, tolerance))
+}
+
+// Whether every measured error is within the tolerance, for an edge between the curve's two ends.
+pub spec fn Curve.is_within(self, tolerance: F64) -> Bool {
+  (start, end) = (@samples.get(0), @samples.get(7))
+  (every i in 1..=6 {
+    is_close(@samples.get(i), start.mix(end, F64(i) / 7.0), tolerance)
+  })
+    and every corner in @corners {
+      is_close(corner.point, start.mix(end, corner.fraction), tolerance)
+    }
+}
+
+pub spec fn is_close(a: Point, b: Point, tolerance: F64) -> Bool {
+  (a - b).length_squared() <= tolerance * tolerance
 }
 
 // A point is compared with the place that's as far along the edge, and not with the nearest.
@@ -72,11 +89,11 @@ inline fn Samples.edge_passes(self, point: Point, along: F64, tolerance: F64) ->
   error.length_squared() <= tolerance * tolerance
 }
 
-type Lane = Int where 0 <= it < sample_count
+pub type Lane = Int where 0 <= it < sample_count
 
 inline fn fraction(i: Lane) -> F64 { F64(i) / F64(sample_count - 1) }
 
-inline fn Samples.get(self, i: Lane) -> Point { vec2(@xs[i], @ys[i]) }
+pub inline fn Samples.get(self, i: Lane) -> Point { vec2(@xs[i], @ys[i]) }
 
 inline fn Samples.set(edit self, i: Lane, point: Point) {
   @xs[i] = point.x

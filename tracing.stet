@@ -3,8 +3,8 @@
 
 import vectors { vec2 }
 import ./actions { Point }
-import ./deformations { Deformation }
-import ./samples { Corner, Curve, Samples }
+import ./deformations { Deformation, carried }
+import ./samples { Corner, Curve, Samples, is_close, sample_count }
 
 pub type Tracer {
   deformations: [Deformation],
@@ -13,6 +13,8 @@ pub type Tracer {
 }
 
 pub fn Tracer.new(deformations: [Deformation], tolerance: F64) -> Tracer {
+  claim identical(result.deformations, deformations) and identical(result.tolerance, tolerance)
+
   Tracer { deformations, tolerance, grain: grain_of(deformations) }
 }
 
@@ -36,7 +38,11 @@ fn grain_of(deformations: [Deformation]) -> F64 {
 pub fn Tracer.trace(self, index: Size, center: Point, radius: F64, room: Size) -> List<Point>? {
   require index < @deformations.size
 
+  spec edges = @edges(index, center, radius)
+
   claim if result is some(outline) { 4 <= outline.size <= room }
+  claim (result is none) == (edges.size > room)
+  claim if result is some(outline) { outline.size == edges.size and @is_accurate(outline, edges) }
 
   var points = List<Point>()
 
@@ -46,6 +52,12 @@ pub fn Tracer.trace(self, index: Size, center: Point, radius: F64, room: Size) -
   while pending.size > 0 {
     invariant points.size + pending.size >= 4 and points.size <= room
     invariant every waiting in pending { waiting.stage <= @deformations.size }
+    invariant points.size <= edges.size
+    invariant identical(edges[points.size..], @refined(pending, any_budget - points.size))
+    invariant every i, point in points {
+      identical(point, @start_of(edges[i])) and @is_edge(edges[i])
+    }
+
     decreases (room - points.size, room + 1 - pending.size)
 
     if points.size + pending.size > room { return none }
@@ -90,6 +102,9 @@ fn Span.at(self, fraction: F64) -> Point {
 
 // The ends are kept exactly, so that neighboring spans meet however much they're stretched.
 fn Span.samples(self) -> Samples {
+  claim identical(result.get(0), @start) and identical(result.get(7), @end)
+  claim every i in 1..=6 { identical(result.get(i), @at(F64(i) / 7.0)) }
+
   Samples.of(fraction => if fraction == 0.0 {
     @start
   } else if fraction == 1.0 {
@@ -105,6 +120,10 @@ fn Span.samples(self) -> Samples {
 // made it longer, and is described afresh there. If a drop did that, it's an arc around that drop.
 fn Tracer.advance(self, short: Span) -> Span {
   require short.stage <= @deformations.size
+
+  claim result.stage <= @deformations.size
+  claim identical(@start_of(result), @start_of(short))
+    and identical(@end_of(result), @end_of(short))
 
   var span = short
   for deformation in @deformations[short.stage..] {
@@ -132,8 +151,21 @@ fn Tracer.advance(self, short: Span) -> Span {
 simd fn Tracer.carry(self, span: Span) -> Curve? {
   require span.stage <= @deformations.size
 
+  claim if result is some(curve) {
+    every i in 0..sample_count {
+      identical(curve.samples.get(i), carried(@deformations, span.stage, span.samples().get(i)))
+    }
+  }
+
   var samples = span.samples(), corners = List<Corner>()
-  for deformation in @deformations[span.stage..] {
+  for done, deformation in @deformations[span.stage..] {
+    invariant every i in 0..sample_count {
+      identical(
+        carried(@deformations, span.stage + done, samples.get(i)),
+        carried(@deformations, span.stage, span.samples().get(i)),
+      )
+    }
+
     if deformation.could_slip_between(samples) { return none }
     deformation.add_corners(samples, edit corners)
     deformation.apply_to_each(edit samples)
@@ -141,4 +173,87 @@ simd fn Tracer.carry(self, span: Span) -> Curve? {
   }
 
   Curve { samples, corners }
+}
+
+// Where a span's ends are after the last action.
+spec fn Tracer.start_of(self, span: Span) -> Point {
+  carried(@deformations, span.stage, span.start)
+}
+
+spec fn Tracer.end_of(self, span: Span) -> Point { carried(@deformations, span.stage, span.end) }
+
+// No budget is larger than this.
+const any_budget = 1 << 56
+
+// The spans that become the edges of a drop's outline, whatever the budget.
+pub spec fn Tracer.edges(self, index: Size, center: Point, radius: F64) -> [Span] {
+  require index < @deformations.size
+
+  claim result.size >= 4
+  claim @are_joined(result) and identical(@end_of(result[result.size - 1]), @start_of(result[0]))
+
+  @refined(quarters(index + 1, center, radius).reversed(), any_budget)
+}
+
+// Takes the spans from last to first, and halves each only until it can be an edge. It gives up
+// once there are more than `room`.
+spec fn Tracer.refined(self, pending: [Span], room: Int) -> [Span] {
+  require every span in pending { span.stage <= @deformations.size }
+  decreases (room, room + 1 - pending.size)
+
+  claim result.size >= pending.size
+  claim if pending.size == 0 {
+    result.size == 0
+  } else {
+    identical(@start_of(result[0]), @start_of(pending[pending.size - 1]))
+      and identical(@end_of(result[result.size - 1]), @end_of(pending[0]))
+  }
+
+  claim if every i in 1..pending.size {
+    identical(@end_of(pending[i]), @start_of(pending[i - 1]))
+  } {
+    @are_joined(result)
+  }
+
+  if pending.size == 0 or pending.size > room { return pending.reversed() }
+  rest = pending[..pending.size - 1]
+  span = @advance(pending[pending.size - 1])
+  if @is_edge(span) { return [span] + @refined(rest, room - 1) }
+
+  middle = span.at(0.5)
+  @refined(rest + [Span { ..span, start: middle }, Span { ..span, end: middle }], room)
+}
+
+spec fn Tracer.is_edge(self, span: Span) -> Bool {
+  span.stage <= @deformations.size and @carry(span) is some(curve) and curve.is_within(@tolerance)
+}
+
+spec fn Tracer.are_joined(self, spans: [Span]) -> Bool {
+  every i in 1..spans.size { identical(@end_of(spans[i - 1]), @start_of(spans[i])) }
+}
+
+// Whether each edge of a polygon, including the one that closes it, can stand in for its span.
+pub spec fn Tracer.is_accurate(self, polygon: [Point], spans: [Span]) -> Bool {
+  polygon.size == spans.size and every i, span in spans {
+    @stands_in(polygon[i], polygon[if i + 1 == polygon.size { 0 } else { i + 1 }], span)
+  }
+}
+
+// Whether an edge joins a span's ends, and passes within the tolerance of where the actions take
+// six evenly spaced points of the span, and of the corners that were found between those.
+spec fn Tracer.stands_in(self, start: Point, end: Point, span: Span) -> Bool {
+  identical(start, @start_of(span))
+    and identical(end, @end_of(span))
+    and (every i in 1..=6 {
+      is_close(
+        carried(@deformations, span.stage, span.at(F64(i) / 7.0)),
+        start.mix(end, F64(i) / 7.0),
+        @tolerance,
+      )
+    })
+    and span.stage <= @deformations.size
+    and @carry(span) is some(curve)
+    and every corner in curve.corners {
+      is_close(corner.point, start.mix(end, corner.fraction), @tolerance)
+    }
 }

@@ -1,8 +1,8 @@
-import marbling { Bath, Comb, OutlineError, Swirl, point }
+import marbling { Action, Bath, Comb, OutlineError, Swirl, point }
 import math { pi }
 import random
 import ./helpers { drop, stylus }
-import ./model { any_actions, any_stroke }
+import ./model { any_actions, any_stroke, between, from_polar, moved_by_all }
 import ./polygons { area, perimeter, point_count }
 
 test "a bath with no drops has no outlines, and needs no points" {
@@ -15,6 +15,50 @@ test "a lone drop is a circle, with as few points as halving allows" {
   expect points.size == count
   expect points.all(at => (at - point(3, 4)).length().is_near(2, 1e-12))
   expect area(points) > 0.0
+}
+
+// Returns the largest of the six errors that are measured on an edge, whose ends began at these
+// bearings on a rim of radius 1 around the origin.
+fn measured_error(strokes: [Action<Int>], first: F64, last: F64) -> F64 {
+  points = List.filled_by(8, i => {
+    moved_by_all(strokes, from_polar(point(0, 0), 1, first + (last - first) * F64(i) / 7.0))
+  })
+
+  var worst = 0.0
+  for i, at in points {
+    worst = max(worst, (at - points[0].mix(points[7], F64(i) / 7.0)).length())
+  }
+
+  worst
+}
+
+test "an edge is split if its measured error is a hair over the tolerance, and not if it's under" {
+  count = each(4, 16, 256)
+  error = measured_error([], 0, 2.0 * pi / F64(count))
+  bath = Bath.of([drop(0, 0, 1, 7)])
+  expect bath.outlines(error * 1.000001)[0].points.size == count
+  expect bath.outlines(error * 0.999999)[0].points.size == 2 * count
+}
+
+test "no edge has a measured error above the tolerance" (seed: u64) {
+  var rng = random.new(seed)
+  strokes = List.filled_by(2, _ => any_stroke(edit rng))
+  tolerance = between(edit rng, 0.003, 0.1)
+  points = Bath.of([drop(0, 0, 1, 7)] + strokes).outlines(tolerance)[0].points
+
+  // Undoing the strokes shows where on the rim each point began.
+  stirred = Bath.of(strokes)
+  starts = points.map(at => stirred.origin(at).point)
+  var bearing = 0.0
+  for i, start in starts {
+    end = starts[(i + 1) % starts.size]
+    arc = start.cross(end).atan2(start.dot(end))
+    expect arc > 0.0
+    expect measured_error(strokes, bearing, bearing + arc) <= tolerance + 1e-9
+    bearing += arc
+  }
+
+  expect bearing.is_near(2.0 * pi, 1e-9)
 }
 
 test "an outline grows by the area of a drop inside it, and keeps its area otherwise" {
