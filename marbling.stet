@@ -165,6 +165,21 @@ pub fn Bath.outlines<Ink: Copy>(
     every index in 0..@actions.size { @is_outlined(index, result, tolerance) }
   }
 
+  // It only fails if the tolerance is too fine or the budget is too small, and it says which.
+  spec least = tracing.finest_tolerance(@deformations)
+  spec needed = @points_needed(@actions.size, tolerance)
+
+  claim succeeds == (tolerance >= least and needed <= max_points)
+  claim if succeeds { result.sum(outline => outline.points.size) == needed }
+  claim if not (tolerance >= least) { fails :tolerance_too_fine(given) and identical(given, least) }
+  claim if fails :tolerance_too_fine(_) { not (tolerance >= least) }
+
+  // The drops before the one that it names all fit in the budget, and that one doesn't.
+  claim if fails :out_of_points(index) {
+    @actions.get(index) is some(:drop(_))
+      and @points_needed(index, tolerance) <= max_points < @points_needed(index + 1, tolerance)
+  }
+
   finest = tracing.finest_tolerance(@deformations)
   if not (tolerance >= finest) { fail :tolerance_too_fine(finest) }
 
@@ -191,6 +206,15 @@ pub spec fn Bath.is_outlined<Ink: Copy>(
   outline = outlines.get(dropped_inks(@actions[..index]).size) else return false
   tracer = Tracer(@deformations, tolerance)
   tracer.is_accurate(outline.points, tracer.edges(index, drop.center, drop.radius))
+}
+
+// How many points the outlines of the first `count` actions have, whatever the budget.
+pub spec fn Bath.points_needed(self, count: Int, tolerance: F64) -> Int {
+  range_list(0, count).sum(index => if @actions.get(index) is some(:drop(drop)) {
+    Tracer(@deformations, tolerance).edges(index, drop.center, drop.radius).size
+  } else {
+    0
+  })
 }
 
 // The drops' inks, in order.

@@ -20,6 +20,41 @@ pub proof fn a_stroke_keeps_the_outlines(
   }
 }
 
+// If some budget is enough, another is too just when it covers the points that were returned.
+pub proof fn a_budget_is_enough_if_the_points_fit(
+  bath: Bath<Int>,
+  tolerance: F64,
+  ample: Size,
+  budget: Size,
+) {
+  claim if bath.outlines(tolerance, ample) returns outlines {
+    (inks_of(bath, tolerance, budget) is not none)
+      == (outlines.sum(outline => outline.points.size) <= budget)
+  }
+}
+
+// The number that a refusal gives is the least tolerance that isn't refused, whatever the budget.
+pub proof fn the_finest_tolerance_is_accepted(
+  bath: Bath<Int>,
+  refused: F64,
+  retry: F64,
+  budget: Size,
+  new_budget: Size,
+) {
+  claim if finest_of(bath, refused, budget) is some(finest) {
+    (finest_of(bath, retry, new_budget) is none) == (retry >= finest)
+  }
+}
+
+// Returns the number that's given if the tolerance is refused.
+fn finest_of(bath: Bath<Int>, tolerance: F64, max_points: Size) -> F64? {
+  _ = bath.outlines(tolerance, max_points) catch e {
+    if e is :tolerance_too_fine(finest) { return finest }
+  }
+
+  none
+}
+
 // Returns the ink of each outline, or none if there are no outlines to be had.
 fn inks_of(bath: Bath<Int>, tolerance: F64, max_points: Size) -> List<Int>? {
   outlines = bath.outlines(tolerance, max_points) catch _ { return none }
