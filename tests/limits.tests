@@ -83,7 +83,13 @@ fn extreme_actions(at: Point) -> List<Action<Int>> {
   actions
 }
 
-const extreme_points = [point(0, 0), point(1e-100, 0), point(0, 1e-50), point(-1e50, 1e50)]
+const extreme_points = [
+  point(0, 0),
+  point(1e-105, 0),
+  point(1e-100, 0),
+  point(0, 1e-50),
+  point(-1e50, 1e50),
+]
 
 test "nothing overflows within the limits" {
   start = each(extreme_points)

@@ -72,6 +72,21 @@ test "a very fine swirl draws its needle out to the tip" {
   expect distance_to_edge(outline, from_polar(point(1, 0), 1, pi / 6.0)) <= leeway * tolerance
 }
 
+test "a tooth that's finer than the gap between floats doesn't use up the budget" {
+  // These carry the drop far beyond the pattern's extent, where floats are further apart.
+  lifts = List.filled(each(0, 500), stylus(0, 1, 1e9))
+  fine = Comb {
+    through: point(0, 0.3),
+    pull: point(1e-25, 0),
+    reach: 1e-30,
+    teeth: 999,
+    spacing: 2,
+  }
+
+  outline = first_outline([drop(0, 0, 1, 0)] + lifts + [:comb(fine)])
+  expect area(outline).is_near(pi, tolerance * perimeter(outline))
+}
+
 test "a drop that would fit between two samples still dents the outline" {
   speck = from_polar(point(0, 0), 1.00001, 0.3)
   actions = [drop(0, 0, 1, 0), drop(speck.x, speck.y, 1e-4, 1)]

@@ -1,0 +1,40 @@
+// How far apart samples may be near a stroke, before its shape could slip between them.
+
+import ./actions { Drop }
+
+// Whether samples that run along the x axis from `start` to `end` are too far apart.
+fn could_slip(action: Action<Int>, start: F64, end: F64) -> Bool {
+  samples = Samples.of(fraction => vec2(start + (end - start) * fraction, 0.0))
+  Deformation.of(action).could_slip_between(samples)
+}
+
+// Whether the first sample can be `limit` from the middle one, which is at x, and no further.
+fn has_limit(action: Action<Int>, x: F64, limit: F64) -> Bool {
+  (less, more) = (0.99 * limit, 1.01 * limit)
+  not could_slip(action, x - less, x + 0.75 * less)
+    and could_slip(action, x - more, x + 0.75 * more)
+}
+
+fn comb(reach: F64, teeth: Int, spacing: F64) -> Action<Int> {
+  :comb(Comb { through: vec2(0.0, 0.0), pull: vec2(0.0, 1.0), reach, teeth, spacing })
+}
+
+test "at a tooth, samples stay within its reach, and within half of the spacing" {
+  expect has_limit(comb(reach: 0.1, teeth: 1, spacing: 0), x: 0, limit: 0.1)
+  expect has_limit(comb(reach: 0.1, teeth: 3, spacing: 4), x: 4, limit: 0.1)
+  expect has_limit(comb(reach: 9, teeth: 3, spacing: 4), x: 4, limit: 2)
+}
+
+test "away from the teeth, samples come no more than halfway to the nearest" {
+  expect has_limit(comb(reach: 0.1, teeth: 3, spacing: 4), x: each(-3.0, 1.0, 5.0), limit: 0.5)
+}
+
+test "samples stay within a swirl's reach, or come no more than halfway to its circle" {
+  swirl: Action<Int> = :swirl(Swirl { center: vec2(0.0, 0.0), angle: 1, reach: 0.1, radius: 5 })
+  expect has_limit(swirl, x: 5, limit: 0.1)
+  expect has_limit(swirl, x: each(3.0, 7.0), limit: 1)
+}
+
+test "samples come no more than halfway to a drop's center" {
+  expect has_limit(:drop(Drop { center: vec2(1.0, 0.0), radius: 1, ink: 0 }), x: 4, limit: 1.5)
+}
