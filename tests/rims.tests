@@ -107,18 +107,19 @@ test "a needle that's left by swirls which nearly cancel is drawn out to its tip
 
 // It never crosses the rim, so there's no corner to give it away.
 test "a fine stroke that just misses a rim still draws a needle out of it" {
-  reach = 1e-5
+  reach = 1e-8
   outward = from_polar(point(0, 0), 1, F64(each(1..10)) * 0.17)
-  comb = Comb { through: outward * (1.0 + reach), pull: outward.perpendicular() * 0.1, reach }
+  comb = Comb { through: outward * (1.0 + reach), pull: outward.perpendicular(), reach }
   stroke: Action<Int> = each(
     :comb(comb),
     :comb(Comb { ..comb, through: outward * (4.0 + reach), teeth: 3, spacing: 3 }),
-    :swirl(Swirl { center: outward * (3.0 + reach), angle: 0.05, reach, radius: 2 }),
+    :swirl(Swirl { center: outward * (3.0 + reach), angle: 0.5, reach, radius: 2 }),
   )
 
-  // This pulls the needle's tip away from the rim, beside which it would lie.
-  lift = Comb { through: moved_by_all([stroke], outward), pull: outward, reach: 0.2 }
-  expect stray_point([drop(0, 0, 1, 0), stroke, :comb(lift)], 0.002) is none
+  tip = moved_by_all([stroke], outward)
+  expect tip.length() > 1.05
+  outline = Bath.of([drop(0, 0, 1, 0), stroke]).outlines(0.01)[0].points
+  expect distance_to_edge(outline, tip) <= leeway * 0.01
 }
 
 // The pulls of such teeth blend into a shallow ripple, which a few samples could all miss.
