@@ -6,6 +6,10 @@
 - **How does a stroke fade?** The spec gives no formula. It fades exponentially, as README.md says.
 - **Does "combing" include swirls?** It's taken to, so a swirl never changes the outlines' number or
   order either.
+- **Should the finest tolerance allow for strokes that magnify one another?** It only counts the
+  steepest, since the product of them all would refuse ordinary patterns. That leaves a margin of
+  a few hundred times. Where steep strokes pile up on one spot by more than that, rounding could put
+  an outline further out than a tolerance that's near the finest.
 
 ## Rules that must always hold
 1. Every point shows exactly one of the inks that I supplied, or the bare bath.
@@ -26,7 +30,9 @@
   that the arithmetic can't overflow. A swirl's radius and a comb's pull may be 0, and a single
   tooth's spacing is ignored.
 - The finest tolerance is 1e-12 of the pattern's extent from the origin, times the steepness of its
-  steepest stroke, which for a comb is about `pull` over `reach`. The failure gives the number.
+  steepest stroke. The failure gives the number. An action's extent is its distance from the origin
+  plus its radius or its pull. A comb's steepness is 1 + `pull` / `reach`, and a swirl's is
+  1 + |`angle`| × (1 + `radius` / `reach`).
 - Every turn of a spiral is traced, however coarse the tolerance, so a swirl of very many turns can
   use up the budget.
 - An outline's points run from the x axis toward y, and its first point isn't repeated at the end.

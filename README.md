@@ -51,10 +51,10 @@ A Comb's or a Swirl's `reversed()` is the stroke that undoes it.
 | `carry(point, first = 0)` | Returns where a point ends up after the actions from index `first` on. |
 
 An edge's error is measured after the last action, at six places along it and at each corner that a
-tooth or a stylus left between them. The edge is split if any is over the tolerance, or if a tooth, a
-drop or a turn of a spiral could have slipped between them. Between those places the error can be a
-little more: the tests allow 1.2 times the tolerance. Outlines that lie closer together than that may
-cross.
+tooth or a stylus left between them. The edge is split if any is over the tolerance, or if a tooth,
+a drop or a turn of a spiral could have slipped between them. Between those places the error can be
+a little more: the tests allow 1.2 times the tolerance. Outlines that lie closer together than that
+may cross.
 
 `ink_at` takes time in proportion to the number of actions, and `outlines` to that times the number
 of points. The demo has 125 actions, and takes under a second for its 119,000 points or its 540,000
@@ -62,18 +62,31 @@ pixels.
 
 ## What's proved
 For any actions, with Int or the demo's colors as the ink:
-- `ink_at` always answers, either with an ink that was dropped or with the bare bath. If the last
-  action is a drop, every point of its disc has its ink.
+- `Bath.of` accepts the actions exactly when all their numbers are within the limits in NOTES.md.
+  Otherwise it names the first bad action, and a field of it that's out of range.
+- `ink_at` always answers. It gives the ink of the first drop whose disc holds the point as the
+  actions are undone from last to first, and the bare bath only if there's no such drop. `origin`
+  gives that drop and that point.
 - When `outlines` succeeds, there's exactly one outline for each drop, with its ink, in the order
   they were dropped, and each has at least four points. So adding a comb or a swirl never changes
   their number or order (proved.stet), though it can use up the budget.
-- `outlines` never returns more than `max_points` points. It always ends, and never panics.
+- No edge has a measured error above the tolerance. Each edge, including the one that closes an
+  outline, joins the ends of one piece of a curve, and is within the tolerance of six evenly spaced
+  points of that piece and of the corners that were found in it.
+- `outlines` succeeds unless the tolerance is below the finest, or the outlines need more than
+  `max_points` points. How many they need doesn't depend on the budget, and it returns just that
+  many. `:out_of_points` names the first drop that doesn't fit, and `:tolerance_too_fine` gives the
+  least tolerance that isn't refused. It always ends, and never panics.
 
-## What's checked or only tested
-- That each edge's measured error is within the tolerance is checked on every call, as the edge is
-  added.
-- All of the geometry is only tested: where the ink goes, that undoing puts it back, that the
-  outlines stay close to the true edges, and that painting them gives `ink_at`'s picture. The tests
-  use worked examples, hard cases, and random patterns against a plain version (tests/model.tests).
-- It's only tested that `outlines` succeeds when the budget is enough, and which numbers are
-  refused.
+## What's only tested
+The proofs take the geometry as given. It's tested with worked examples, hard cases, and random
+patterns against a plain version (tests/model.tests).
+- Where one action takes a point, that undoing it puts the point back, and that nothing overflows
+  within the limits.
+- That the pieces which are measured lie on the drop's true edge, that their corners are found, and
+  that nothing slips between the samples. So the proofs say nothing of how many points an outline
+  needs, or of the error between the measured places.
+- That the true edge stays within 1.2 tolerances of the outline, even at the finest tolerance.
+  That's no strict bound, but the worst of half a million random patterns was 1.06.
+- That painting the outlines gives `ink_at`'s picture.
+- That the finest tolerance is the number that NOTES.md describes.

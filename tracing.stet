@@ -18,7 +18,8 @@ pub fn Tracer.new(deformations: [Deformation], tolerance: F64) -> Tracer {
   Tracer { deformations, tolerance, grain: grain_of(deformations) }
 }
 
-// Returns the least tolerance that rounding allows. `Tracer.advance` can be off by about this much.
+// Returns the least tolerance that rounding allows, with a margin for strokes that magnify one
+// another.
 pub fn finest_tolerance(deformations: [Deformation]) -> F64 {
   var steepest = 1.0
   for deformation in deformations { steepest = max(steepest, deformation.steepness()) }
