@@ -36,6 +36,12 @@ test "a point that's far off, or isn't a number, is bare" {
   expect bath.ink_at(point(each(1e300, F64.infinity(), F64.nan()), 0)) is none
 }
 
+test "a drop that's very far off leaves the picture as it was" {
+  bath = Bath.of([drop(0, 0, 1, 1), drop(1e20, 0, 1, 2)])
+  expect bath.ink_at(point(0.99, 0)) == 1
+  expect bath.ink_at(point(each(1.01, 5000.0), 0)) is none
+}
+
 test "a drop with a bad number is refused, and the failure says which" {
   bad = each(F64.nan(), F64.infinity(), -1e51)
   expect Bath.of([drop(0, bad, 1, 1)]) fails BadAction { index: 0, field: :center }

@@ -25,6 +25,12 @@ test "a swirl carries a drop around" {
   expect bath.ink_at(point(4, 1)) is none
 }
 
+test "a swirl that's very far off leaves the picture as it was" {
+  bath = Bath.of([drop(0, 0, 1, 7), :swirl(Swirl { ..ring, center: point(1e20, 1e20) })])
+  expect bath.ink_at(point(0.7, 0.7)) == 7
+  expect bath.ink_at(each(point(0.71, 0.71), point(5000, 70))) is none
+}
+
 test "the reversed swirl puts the ink back" (x: i8, y: i8, angle: i8) {
   swirl = Swirl { ..ring, angle: F64(angle) / 8.0 }
   start = point(F64(x), F64(y)) / 16.0
