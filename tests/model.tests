@@ -118,3 +118,22 @@ test "the bare bath is found wherever the plain version carries it" (seed: u64) 
   expect bath.ink_at(end) is none
   expect is_near(bath.origin(end).point, start, 1e-8)
 }
+
+// From so far off, any action just slides the ink that's near the origin, all by the same amount.
+test "an action moves ink by just what it should, however far off it is" (seed: u64) {
+  var rng = random.new(seed)
+  distance = F64(10).pow(between(edit rng, 12, 35))
+  toward = from_polar(point(0, 0), 1, between(edit rng, 0, 7))
+  (center, sideways) = (toward * distance, toward.perpendicular())
+  length = F64(10).pow(between(edit rng, -20, 0))
+  (action, shift): (Action<Int>, Point) = each(
+    (:drop(Drop { center, radius: (2.0 * distance * length).sqrt(), ink: 0 }), -toward * length),
+    (:comb(Comb { through: center, pull: sideways * length, reach: 1e50 }), sideways * length),
+    (:swirl(Swirl { center, angle: length / distance, reach: 1e50 }), -sideways * length),
+  )
+
+  bath = Bath.of([action])
+  start = any_point(edit rng)
+  expect is_near(bath.carry(start), start + shift, 1e-10)
+  expect is_near(bath.origin(start).point, start - shift, 1e-10)
+}
