@@ -1,5 +1,8 @@
 // How each action moves the ink that's already on the bath, and how to undo that. All of them keep
 // areas as they are.
+//
+// Each works out a shift and adds it to the point. Rebuilding the point from an action's center
+// would round it as coarsely as that center, however far off that is and however little it moves.
 
 import math { pi }
 import vectors { vec2 }
@@ -140,14 +143,20 @@ inline fn Spread.apply(self, point: Point) -> Point {
 
   // The center has no outward direction, and any point of the rim would do.
   if distance_squared < least_distance_squared { return @center + vec2(@radius, 0.0) }
-  @center + offset * (1.0 + @radius * @radius / distance_squared).sqrt()
+  point + offset * widening(distance_squared, @radius * @radius)
 }
 
 fn Spread.undo(self, point: Point) -> Point? {
   offset = point - @center
   distance_squared = offset.length_squared()
   if distance_squared <= @radius * @radius { return none }
-  @center + offset * (1.0 - @radius * @radius / distance_squared).sqrt()
+  point + offset * widening(distance_squared, -@radius * @radius)
+}
+
+// Returns the share by which a distance grows when this is added to its square. That's
+// sqrt(1 + added / squared) - 1, in a form that keeps its digits when it's tiny.
+inline fn widening(squared: F64, added: F64) -> F64 {
+  added / (squared + (squared * (squared + added)).sqrt())
 }
 
 // A comb slides each line that's parallel to its stroke along itself. A point stays as far from the
@@ -220,8 +229,10 @@ inline fn Shear.nearest_tooth(self, side: F64) -> F64 {
 // A swirl turns each circle around its center as a whole, so a point stays as far from the stylus
 // as it was.
 inline fn twist(swirl: Swirl, point: Point) -> Point {
-  angle = turn(swirl, point)
-  swirl.center + (point - swirl.center).rotate(vec2(angle.cos(), angle.sin()))
+  // The shift is a chord of the point's circle, which leans in from the tangent by half the turn.
+  half = turn(swirl, point) / 2.0
+  (cos, sin) = (half.cos(), half.sin())
+  point + (point - swirl.center).perpendicular().rotate(vec2(cos, sin)) * (2.0 * sin)
 }
 
 // Returns the angle through which a swirl turns the ink at a point.
