@@ -87,6 +87,21 @@ test "a tooth that's finer than the gap between floats doesn't use up the budget
   expect area(outline).is_near(pi, tolerance * perimeter(outline))
 }
 
+test "a fine tooth doesn't use up the budget after many strokes have carried a drop far away" {
+  lifts = List.filled(20_000, stylus(0.01, 1, 1e9))
+  fine = Comb {
+    through: point(0, 0.0003),
+    pull: point(1e-25, 0),
+    reach: 1e-30,
+    teeth: 99_999,
+    spacing: 1,
+  }
+
+  bath = Bath.of([drop(0, 0, 0.001, 0)] + lifts + [:comb(fine)])
+  outline = bath.outlines(1e-5, max_points: 500)[0].points
+  expect outline.all(at => (at - point(0, 20_000)).length().is_near(0.001, 1e-5))
+}
+
 test "a drop that would fit between two samples still dents the outline" {
   speck = from_polar(point(0, 0), 1.00001, 0.3)
   actions = [drop(0, 0, 1, 0), drop(speck.x, speck.y, 1e-4, 1)]
