@@ -1,0 +1,20 @@
+// The spans that an outline is made of.
+
+import random
+import ./actions { Action, Comb, Drop, Swirl }
+
+const some_actions: List<Action<Int>> = [
+  :drop(Drop { center: vec2(1.0, 0.0), radius: 1, ink: 0 }),
+  :comb(Comb { through: vec2(0.0, 0.0), pull: vec2(1.0, 1.0), reach: 1e-30, teeth: 9, spacing: 1 }),
+  :swirl(Swirl { center: vec2(0.0, 1.0), angle: 1, reach: 1, radius: 1 }),
+]
+
+// If one could be left with actions ahead of it, it might be halved until the budget ran out.
+test "a span with no float between its ends is always moved on, wherever it is" (seed: u64) {
+  var rng = random.new(seed)
+  deformations = List.filled_by(3, _ => Deformation.of(some_actions[rng.below(3)]))
+  start = vec2(rng.float() - 0.5, rng.float() - 0.5) * F64(10).powi(rng.below(60) - 20)
+  end = start.map(x => x.nextafter(F64.infinity()))
+  span = Tracer(deformations, 1).advance(Span { start, end, stage: 0, pivot: none })
+  expect span.stage == 3 or (span.at(0.5) != span.start and span.at(0.5) != span.end)
+}
