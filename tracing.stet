@@ -129,11 +129,13 @@ fn Tracer.advance(self, short: Span) -> Span {
   var span = short
   for deformation in @deformations[short.stage..] {
     length = (span.end - span.start).length()
-    if length > @grain { break }
+
+    // This is some twenty floats, even where many strokes have carried the span beyond the extent.
+    least = max(@grain, span.start.length() * grain_per_extent) / 256.0
+    if length > max(@grain, least) { break }
 
     // Describing it afresh would cut off a corner, and later strokes could magnify the loss. So
-    // such a span is halved until only some twenty floats are left.
-    least = max(@grain, span.start.length() * grain_per_extent) / 256.0
+    // such a span is halved for as long as it can be.
     if length > least and deformation.creases(span.start, span.end) { break }
 
     span = Span {
