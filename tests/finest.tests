@@ -4,7 +4,7 @@ import marbling { Action, Bath, Comb, Drop, Point, Swirl, point }
 import math { pi }
 import random
 import ./helpers { drop, stylus }
-import ./model { any_actions, any_stroke }
+import ./model { any_actions, any_stroke, from_polar }
 import ./rims { stray_point }
 
 // Returns the number that a refusal gives.
@@ -104,6 +104,20 @@ test "the finest tolerance is met where a stylus stretches the tip of a needle" 
   needle = each(stylus(0.6, 1, 0.01), :swirl(quarter_turn))
   across = Comb { through: point(0, 1.802), pull: point(2, 0), reach: 0.02 }
   actions = moved_out([drop(0, 0, 1, 0), needle, :comb(across)], each(0.01, 0.013, 0.017))
+  expect stray_point(actions, finest(actions)) is none
+}
+
+test "the finest tolerance is met where a drop lands just inside an outline" {
+  center = from_polar(point(0, 0), 0.997, 0.1)
+  actions = moved_out([drop(0, 0, 1, 0), drop(center.x, center.y, 5, 1)], 0.3)
+  expect stray_point(actions, finest(actions)) is none
+}
+
+test "the finest tolerance is met where two strokes stretch a drop that's smaller than it" {
+  first = Comb { through: point(-100, 100), pull: point(2e4, 2e4), reach: 1000 }
+  reached = Bath<Int>.of([:comb(first)]).carry(point(0, 0))
+  second = Comb { through: reached + point(100, 100), pull: point(2e4, -2e4), reach: 1000 }
+  actions = moved_out([drop(0, 0, 1, 0), :comb(first), :comb(second)], 50)
   expect stray_point(actions, finest(actions)) is none
 }
 
