@@ -4,7 +4,7 @@ import marbling { Action, Bath, Comb, Drop, Point, Swirl, point }
 import math { pi }
 import random
 import ./helpers { drop, stylus }
-import ./model { any_actions, any_stroke, from_polar }
+import ./model { any_actions, any_stroke, between, from_polar }
 import ./rims { stray_point }
 
 // Returns the number that a refusal gives.
@@ -125,5 +125,30 @@ test "the finest tolerance is met, whatever the strokes" (seed: u64) {
   var rng = random.new(seed)
   strokes = [any_stroke(edit rng), any_stroke(edit rng), any_stroke(edit rng)]
   actions = moved_out([drop(0, 0, 1.5, 0)] + strokes, 0.03)
+  expect stray_point(actions, finest(actions)) is none
+}
+
+// Returns a steep stroke, in any direction, that passes within its reach of a point.
+fn stretching(edit rng: random.Rng, at: Point) -> Action<Int> {
+  reach = between(edit rng, 7, 10).exp()
+  outward = from_polar(point(0, 0), reach, between(edit rng, 0, 7))
+  through = at + outward * between(edit rng, 0.1, 0.5)
+  if rng.below(2) == 0 {
+    return :swirl(Swirl { center: through + outward, angle: 40, reach, radius: reach })
+  }
+
+  :comb(Comb { through, pull: outward.perpendicular() * 80.0, reach })
+}
+
+// Floats are some 5,000 times closer together than the grain, so they can still show these rims.
+test "the finest tolerance is met by a drop of about a grain, whatever magnifies it" (seed: u64) {
+  var rng = random.new(seed)
+  grain = between(edit rng, 0.1, 3)
+  first = stretching(edit rng, point(0, 0))
+  second = stretching(edit rng, Bath.of([first]).carry(point(0, 0)))
+  miss = grain * between(edit rng, 0.02, 0.2) * F64(2 * rng.below(2) - 1)
+  center = from_polar(point(0, 0), 1.0 + miss, between(edit rng, 0, 7))
+  later: List<Action<Int>> = each([first, second], [drop(center.x, center.y, 10, 1)])
+  actions = shifted([drop(0, 0, 1, 0)] + later, point(6e11, 8e11) * grain)
   expect stray_point(actions, finest(actions)) is none
 }
