@@ -112,6 +112,16 @@ pub fn Deformation.creases(self, start: Point, end: Point) -> Bool {
   }
 }
 
+// Returns about the least radius of the bends that this makes, not counting its corners or how far
+// it stretches them.
+pub fn Deformation.tightest_bend(self) -> F64 {
+  match self {
+    :spread(spread) => spread.radius
+    :shear(shear) => shear.finest_detail
+    :twist(swirl) => swirl.reach / (1.0 + swirl.angle.abs())
+  }
+}
+
 // Returns about how large the coordinates get as this is worked out, which sets how coarsely
 // they're rounded.
 pub fn Deformation.extent(self) -> F64 {

@@ -9,13 +9,19 @@ import ./samples { Corner, Curve, Samples, is_close, sample_count }
 pub type Tracer {
   deformations: [Deformation],
   tolerance: F64,
-  grain: F64,  // A span that's this short has few floats left between its ends.
+  grain: F64,          // A span that's this short has few floats left between its ends.
+  tightest_bend: F64,  // The least of any action's.
 }
 
 pub fn Tracer.new(deformations: [Deformation], tolerance: F64) -> Tracer {
   claim identical(result.deformations, deformations) and identical(result.tolerance, tolerance)
 
-  Tracer { deformations, tolerance, grain: grain_of(deformations) }
+  var tightest_bend = F64.infinity()
+  for deformation in deformations {
+    tightest_bend = min(tightest_bend, deformation.tightest_bend())
+  }
+
+  Tracer { deformations, tolerance, grain: grain_of(deformations), tightest_bend }
 }
 
 // Returns the least tolerance that rounding allows, with a margin for strokes that magnify one
@@ -134,9 +140,10 @@ fn Tracer.advance(self, short: Span) -> Span {
     least = max(@grain, span.start.length() * grain_per_extent) / 256.0
     if length > max(@grain, least) { break }
 
-    // Describing it afresh would cut off a corner, and later strokes could magnify the loss. So
-    // such a span is halved for as long as it can be.
-    if length > least and deformation.creases(span.start, span.end) { break }
+    // Describing it afresh would cut off a corner or flatten a bend, and later actions could
+    // magnify the loss. So such a span is halved until that's no worse than rounding.
+    could_bend = length * length > least * @tightest_bend
+    if length > least and (could_bend or deformation.creases(span.start, span.end)) { break }
 
     span = Span {
       start: deformation.apply(span.start),
