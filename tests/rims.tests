@@ -3,7 +3,7 @@
 import marbling { Action, Bath, Comb, Point, Swirl, point }
 import math { pi }
 import random
-import ./helpers { drop, leeway }
+import ./helpers { drop, leeway, stylus }
 import ./model { any_stroke, between, from_polar, moved_by_all }
 import ./polygons { distance_to_edge, distance_to_one_edge }
 
@@ -103,6 +103,45 @@ test "a needle that's left by swirls which nearly cancel is drawn out to its tip
   tip = moved_by_all(actions[1..], start)
   expect (tip.length() - 1.0).abs() > 0.05
   expect distance_to_edge(Bath.of(actions).outlines(0.01)[0].points, tip) <= leeway * 0.01
+}
+
+// Returns combs that cancel except within `gap` of a line, and shift what's on it by about
+// `needle`.
+fn needle_along(through: Point, needle: Point, gap: F64) -> List<Action<Int>> {
+  List.filled_by(3, i => :comb(Comb {
+    through: through + needle.perpendicular() / needle.length() * gap * F64(i - 1),
+    pull: needle * (canceling[i].1 / (-2.0 * gap)),
+    reach: 1,
+  }))
+}
+
+// Whether a point of the unit circle ends up near its outline. A needle that's this thin could fall
+// between the steps of `stray_point`.
+fn is_outlined(strokes: [Action<Int>], start: Point, tolerance: F64) -> Bool {
+  outline = Bath.of([drop(0, 0, 1, 0)] + strokes).outlines(tolerance)[0].points
+  distance_to_edge(outline, moved_by_all(strokes, start)) <= leeway * tolerance
+}
+
+test "a needle is drawn out of a rim that grazes a tooth between two samples" {
+  start = from_polar(point(0, 0), 1, 0.314)
+  along = from_polar(point(0, 0), 1, 0.3).perpendicular()
+  expect is_outlined(needle_along(start, along, 5e-5), start, 0.1)
+}
+
+test "a needle is drawn out of a corner that pokes across a tooth between two samples" {
+  x = F64(each(1..9)) / 10.0
+  start = from_polar(point(0, 0), 1, (x + 5e-5).acos())
+  first = [stylus(x, 1, 0.1)]
+  strokes = first + needle_along(moved_by_all(first, start), point(0.5, 0), 2e-4)
+  expect is_outlined(strokes, start, 0.05)
+}
+
+test "a needle that's shorter than the tolerance is still caught by a fine tooth" {
+  outward = from_polar(point(0, 0), 1, 0.3)
+  start = from_polar(point(0, 0), 1, 0.3002)
+  first = needle_along(outward, outward * 0.02, hair)
+  fine = Comb { through: moved_by_all(first, start), pull: outward.perpendicular(), reach: 1e-6 }
+  expect is_outlined(first + [:comb(fine)], start, 0.1)
 }
 
 // It never crosses the rim, so there's no corner to give it away.
