@@ -204,3 +204,40 @@ test "no part of a rim strays from its outline, whatever the strokes" (seed: u64
   actions = [drop(0, 0, 1.5, 0), any_stroke(edit rng), any_stroke(edit rng), any_stroke(edit rng)]
   expect stray_point(actions, between(edit rng, 0.01, 0.05)) is none
 }
+
+// Returns swirls that cancel except within `gap` of a circle, and turn what's on it by about
+// `angle`.
+fn needle_around(center: Point, through: Point, angle: F64, gap: F64) -> List<Action<Int>> {
+  reach = 0.02  // A longer one needs larger angles, and so many more turns to be traced.
+  List.filled_by(3, i => :swirl(Swirl {
+    center,
+    angle: angle * reach * canceling[i].1 / (-2.0 * gap),
+    reach,
+    radius: (through - center).length() + gap * F64(i - 1),
+  }))
+}
+
+test "a needle is drawn out of any edge that reaches a stroke's path, however barely" (seed: u64) {
+  var rng = random.new(seed)
+  bearing = between(edit rng, 0, 7)
+  outward = from_polar(point(0, 0), 1, bearing)
+
+  // What reaches furthest that way is the smooth rim, a corner, or the tip of a thin needle.
+  reach = between(edit rng, -4, 0).exp()
+  corner = Comb { through: outward, pull: outward * between(edit rng, 0.01, 0.5), reach }
+  first: List<Action<Int>> = each([], [:comb(corner)], needle_along(outward, outward * 0.02, hair))
+
+  // The path runs across that, through a point of the edge that's just beside it.
+  start = from_polar(point(0, 0), 1, bearing + between(edit rng, -9, -4).exp())
+  at = moved_by_all(first, start)
+  depth = (moved_by_all(first, outward) - at).dot(outward)
+  gap = max(depth * between(edit rng, 0.1, 1), 1e-5)
+  var strokes = each(
+    needle_along(at, outward.perpendicular(), gap),
+    needle_around(at + outward * 2.0, at, 0.5, gap),
+    needle_around(at - outward * 3.0, at, 0.3, gap),
+  )
+
+  rng.shuffle(edit strokes)
+  expect is_outlined(first + strokes, start, between(edit rng, 0.03, 0.1))
+}
