@@ -98,8 +98,16 @@ inline fn strays_radially(samples: Samples, center: Point, limit: F64) -> Bool {
 pub inline fn Deformation.add_corners(self, samples: Samples, edit corners: List<Corner>) {
   match self {
     :spread(_) => {}
-    :shear(shear) => samples.add_corners(edit corners, (start, end) => shear.crossing(start, end))
-    :twist(swirl) => samples.add_corners(edit corners, (start, end) => crossing(swirl, start, end))
+    :shear(shear) => samples.add_corners(
+      edit corners,
+      (start, end) => shear.crossing(start, end),
+      point => shear.nearest_on_path(point),
+    )
+    :twist(swirl) => samples.add_corners(
+      edit corners,
+      (start, end) => crossing(swirl, start, end),
+      point => nearest_on_path(swirl, point),
+    )
   }
 }
 
@@ -231,6 +239,11 @@ inline fn Shear.crossing(self, start: Point, end: Point) -> F64? {
   (tooth - first) / (last - first)
 }
 
+inline fn Shear.nearest_on_path(self, point: Point) -> Point {
+  side = @side(point)
+  point + @sideways * (@nearest_tooth(side) - side)
+}
+
 inline fn Shear.nearest_tooth(self, side: F64) -> F64 {
   if side.abs() >= @half_width { return side.clamp(-@half_width, @half_width) }
   ((side / @spacing - @phase).round_half_even() + @phase) * @spacing
@@ -262,4 +275,9 @@ inline fn crossing(swirl: Swirl, start: Point, end: Point) -> F64? {
   outward = offset.dot(line)
   root = max(outward * outward - line.length_squared() * excess, 0.0).sqrt()
   (((if ends_inside { -root } else { root }) - outward) / line.length_squared()).clamp(0.0, 1.0)
+}
+
+inline fn nearest_on_path(swirl: Swirl, point: Point) -> Point {
+  outward = (point - swirl.center).normalize() else vec2(1.0, 0.0)
+  swirl.center + outward * swirl.radius
 }

@@ -33,16 +33,19 @@ pub inline fn Samples.any(self, matches: fn(Point) -> Bool) -> Bool {
 // A sharp bend that's between two samples, and its fraction of the way along the whole curve.
 pub data Corner { point: Point, fraction: F64 }
 
-// `crossing` is given each two neighbors, and says how far from one to the other a corner is.
+// `crossing` is given two nearby points, and says how far from one to the other a stroke's path is.
+// `nearest` returns the nearest point on that path.
 pub inline fn Samples.add_corners(
   self,
   edit corners: List<Corner>,
   crossing: fn(Point, Point) -> F64?,
+  nearest: fn(Point) -> Point,
 ) {
   // Reading the samples one at a time in the loop below would make all tracing a tenth slower.
   var points = [vec2(0.0, 0.0); sample_count]
   for i in 0..sample_count { points[i] = @get(i) }
 
+  earlier = corners.size
   for i in 1..sample_count {
     share = crossing(points[i - 1], points[i]) else continue
     corners.push(Corner {
@@ -50,6 +53,39 @@ pub inline fn Samples.add_corners(
       fraction: fraction(i - 1) + share * fraction(1),
     })
   }
+
+  // One is enough to show what the stroke does there. Adding one for each earlier corner would
+  // multiply them whenever a stroke is repeated.
+  if corners.size == earlier and graze(points, corners, crossing, nearest) is some(corner) {
+    corners.push(corner)
+  }
+}
+
+// A curve can poke across a stroke's path and back between two samples. Returns a place on the path
+// that it could reach, if there is one.
+inline fn graze(
+  points: [Point; sample_count],
+  corners: [Corner],
+  crossing: fn(Point, Point) -> F64?,
+  nearest: fn(Point) -> Point,
+) -> Corner? {
+  // A bend takes a curve no further beyond a sample than this, even if it's a sharp one.
+  for i in 0..sample_count {
+    inner = i.clamp(1, sample_count - 2)
+    bulge = points[inner] * 2.0 - points[inner - 1] - points[inner + 1]
+    if crossing(points[i], points[i] + bulge) is not none {
+      return Corner { point: nearest(points[i]), fraction: fraction(i) }
+    }
+  }
+
+  // A needle can be too thin to bend the row of samples at all.
+  for tip in corners {
+    foot = points[(tip.fraction / fraction(1)).round().to_int_clamped(0, sample_count - 1)]
+    share = crossing(foot, tip.point) else continue
+    return Corner { ..tip, point: foot.mix(tip.point, share) }
+  }
+
+  none
 }
 
 // All the places at which a piece of an outline is measured.
