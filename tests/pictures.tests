@@ -39,6 +39,12 @@ test "drops can be laid on a grid that's as fine as their radius" {
   expect is_all_painted_right(actions, 5)
 }
 
+test "three drops that each land on the last one's rim need only a few hundred points" {
+  actions = [drop(0, 0, 1, 0), drop(1, 0, 1, 1), drop(1, -1, 1, 2)]
+  expect Bath.of(actions).outlines(tolerance, max_points: 500) succeeds
+  expect is_all_painted_right(actions, 3)
+}
+
 test "the first of a long row of drops is stretched around all the others" {
   count = 150
   actions = List.filled_by(count, i => drop(0.3 * F64(i), 0.4 * F64(i), 1, i))
