@@ -6,7 +6,7 @@ import math { pi }
 import random
 import ./helpers { drop, leeway, stylus }
 import ./model { any_actions, any_point, between, from_polar, moved_by_all }
-import ./polygons { area, distance_to_edge, painted_ink, perimeter }
+import ./polygons { area, distance_to_edge, painted_ink, perimeter, point_count }
 
 const tolerance = 0.01
 
@@ -140,4 +140,36 @@ test "the outlines of any pattern paint its picture" (seed: u64) {
   for _ in 0..100 {
     expect is_painted_right(bath, outlines, any_point(edit rng) * 1.3)
   }
+}
+
+// Returns drops that each land on the last one's rim, a quarter turn to the left or right.
+fn square_walk(edit rng: random.Rng, count: Size) -> List<Action<Int>> {
+  var at = any_point(edit rng), actions = List<Action<Int>>()
+  var step = if rng.below(2) == 0 {
+    point(1, 0)
+  } else {
+    from_polar(point(0, 0), 1, between(edit rng, 0, 7))
+  }
+
+  for ink in 0..count {
+    actions.push(drop(at.x, at.y, 1, ink))
+    at += step
+    step = step.perpendicular() * F64(2 * rng.below(2) - 1)
+  }
+
+  actions
+}
+
+test "drops that meet exactly need about as many points as ones that just miss" (seed: u64) {
+  var rng = random.new(seed)
+  on_grid = List.filled_by(5, ink => drop(F64(rng.below(3)), F64(rng.below(3)), 1, ink))
+  exact = each(on_grid, square_walk(edit rng, 5))
+  shaken = exact.map(action => {
+    :drop(disc) = action else panic("there are only drops")
+    center = disc.center + from_polar(point(0, 0), 1e-4, between(edit rng, 0, 7))
+    drop(center.x, center.y, 1, disc.ink)
+  })
+
+  usual = point_count(Bath.of(shaken).outlines(tolerance))
+  expect Bath.of(exact).outlines(tolerance, max_points: 3 * usual) succeeds
 }
