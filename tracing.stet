@@ -9,19 +9,13 @@ import ./samples { Corner, Curve, Samples, is_close, sample_count }
 pub type Tracer {
   deformations: [Deformation],
   tolerance: F64,
-  grain: F64,          // A span that's this short has few floats left between its ends.
-  tightest_bend: F64,  // The least of any action's.
+  grain: F64,  // The pattern's extent times `grain_per_extent`.
 }
 
 pub fn Tracer.new(deformations: [Deformation], tolerance: F64) -> Tracer {
   claim identical(result.deformations, deformations) and identical(result.tolerance, tolerance)
 
-  var tightest_bend = F64.infinity()
-  for deformation in deformations {
-    tightest_bend = min(tightest_bend, deformation.tightest_bend())
-  }
-
-  Tracer { deformations, tolerance, grain: grain_of(deformations), tightest_bend }
+  Tracer { deformations, tolerance, grain: grain_of(deformations) }
 }
 
 // Returns the least tolerance that rounding allows, with a margin for strokes that magnify one
@@ -107,6 +101,11 @@ fn Span.at(self, fraction: F64) -> Point {
   pivot + first.rotate(vec2(angle.cos(), angle.sin())) * growth
 }
 
+// A straight line's is infinite.
+fn Span.radius(self) -> F64 {
+  if @pivot is some(pivot) { (@start - pivot).length() } else { F64.infinity() }
+}
+
 // The ends are kept exactly, so that neighboring spans meet however much they're stretched.
 fn Span.samples(self) -> Samples {
   claim identical(result.get(0), @start) and identical(result.get(7), @end)
@@ -123,8 +122,9 @@ fn Span.samples(self) -> Samples {
 
 // Halving a span on its own rim can run out of floats. A row of drops stretches a speck of the
 // first one around all the rest, and a drop that lands right on an outline opens one point into
-// half a circle. So a span that's too short to halve is moved on through the actions until they've
-// made it longer, and is described afresh there. If a drop did that, it's an arc around that drop.
+// half a circle. Well before the floats run out, that magnifies their rounding into a jitter, which
+// would be traced too. So a span is moved on through the actions for as long as its two ends say
+// all there is to say about it, and is described afresh there. After a drop, it's an arc around it.
 fn Tracer.advance(self, short: Span) -> Span {
   require short.stage <= @deformations.size
 
@@ -134,15 +134,13 @@ fn Tracer.advance(self, short: Span) -> Span {
 
   var span = short
   for deformation in @deformations[short.stage..] {
-    length = (span.end - span.start).length()
-
     // This is some twenty floats, even where many strokes have carried the span beyond the extent.
     least = max(@grain, span.start.length() * grain_per_extent) / 256.0
-    if length > max(@grain, least) { break }
 
-    // Describing it afresh would cut off a corner or flatten a bend, and later actions could
-    // magnify the loss. So such a span is halved until that's no worse than rounding.
-    could_bend = length * length > least * @tightest_bend
+    // Describing a longer span afresh mustn't cut off a corner, or flatten a bend by more than
+    // rounding does, since later actions could magnify the loss.
+    length = (span.end - span.start).length()
+    could_bend = length * length > least * min(span.radius(), deformation.tightest_bend())
     if length > least and (could_bend or deformation.creases(span.start, span.end)) { break }
 
     span = Span {
