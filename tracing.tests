@@ -18,3 +18,13 @@ test "a span with no float between its ends is always moved on, wherever it is" 
   span = Tracer(deformations, 1).advance(Span { start, end, stage: 0, pivot: none })
   expect span.stage == 3 or (span.at(0.5) != span.start and span.at(0.5) != span.end)
 }
+
+test "an arc whose ends are at different distances from its pivot runs evenly between them" {
+  arc = Span { start: vec2(3.0, 1.0), end: vec2(1.0, 5.0), stage: 0, pivot: vec2(1.0, 1.0) }
+  (fraction, expected) = each(
+    (0.0, arc.start),
+    (1.0 / 3.0, vec2(1.0 + F64(3).sqrt() * 4.0 / 3.0, 1.0 + 4.0 / 3.0)),
+    (1.0, arc.end),
+  )
+  expect (arc.at(fraction) - expected).length() < 1e-12
+}

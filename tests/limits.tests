@@ -50,6 +50,19 @@ test "an angle can be -1e15 or 1e15, and not one float beyond" {
   expect refusal(:swirl(Swirl { ..swirl, angle: further_from_zero(angle) })) == :angle
 }
 
+test "a refusal names the field, and gives the limits that are enforced" {
+  expect Field.all.map(field => "{BadAction { index: 2, field }}") == [
+    "action 2's center needs coordinates from -1e50 to 1e50",
+    "action 2's radius needs a length from 1e-50 to 1e50",
+    "action 2's through needs coordinates from -1e50 to 1e50",
+    "action 2's pull needs coordinates from -1e50 to 1e50",
+    "action 2's reach needs a length from 1e-50 to 1e50",
+    "action 2's teeth needs a count of at least 1",
+    "action 2's spacing needs a length from 1e-50 to 1e50",
+    "action 2's angle needs a number from -1e15 to 1e15",
+  ]
+}
+
 test "a single tooth's spacing is ignored" {
   spacing = each(F64.nan(), F64.infinity(), -1.0, 1e-300)
   odd = Bath.of([drop(0, 0, 1, 0), :comb(Comb { ..comb, teeth: 1, spacing })])
