@@ -19,6 +19,34 @@ test "a span with no float between its ends is always moved on, wherever it is" 
   expect span.stage == 3 or (span.at(0.5) != span.start and span.at(0.5) != span.end)
 }
 
+test "moving a span on changes its shape by no more than rounding does" (seed: u64) {
+  var rng = random.new(seed)
+  (center, reach) = (vec2(1.0, 0.0), F64(10).pow(-6.0 * rng.float()))
+  deformation = Deformation.of<Int>(
+    each(
+      :drop(Drop { center, radius: reach, ink: 0 }),
+      :comb(Comb { through: center, pull: vec2(0.0, reach), reach }),
+      :swirl(Swirl { center, angle: 1000, reach }),
+    )
+  )
+
+  start = center + vec2(rng.float(), rng.float()) * reach
+  end = start + vec2(rng.float(), rng.float()) * F64(10).pow(-4.0 - 8.0 * rng.float())
+  line = Span { start, end, stage: 0, pivot: none }
+  span = Tracer([deformation], 1).advance(line)
+  if span.stage == 0 { return }
+
+  // An arc is the same arc, however its points are spread along it.
+  (found, expected) = (span.at(0.5), deformation.apply(line.at(0.5)))
+  error = if span.pivot is some(pivot) {
+    ((found - pivot).length() - (expected - pivot).length()).abs()
+  } else {
+    (found - expected).length()
+  }
+
+  expect error <= 1e-14 * deformation.steepness()
+}
+
 test "an arc whose ends are at different distances from its pivot runs evenly between them" {
   arc = Span { start: vec2(3.0, 1.0), end: vec2(1.0, 5.0), stage: 0, pivot: vec2(1.0, 1.0) }
   (fraction, expected) = each(

@@ -120,6 +120,14 @@ test "a stroke of no length adds no points" {
   expect first_outline([drop(0, 0, 1, 0), :comb(idle)]) == first_outline([drop(0, 0, 1, 0)])
 }
 
+test "a fine stroke is noticed, however many actions come before it" {
+  outward = from_polar(point(0, 0), 1, 0.3)
+  near_miss = Comb { through: outward * (1.0 + 1e-8), pull: outward.perpendicular(), reach: 1e-8 }
+  idle = List.filled(each(5, 300), stylus(0, 0, 1))
+  expect first_outline([drop(0, 0, 1, 0)] + idle + [:comb(near_miss)])
+    == first_outline([drop(0, 0, 1, 0), :comb(near_miss)])
+}
+
 test "the whole of each rim ends up close to its outline" (seed: u64) {
   var rng = random.new(seed)
   actions = any_actions(edit rng)
