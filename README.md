@@ -48,17 +48,19 @@ A Comb's or a Swirl's `reversed()` is the stroke that undoes it.
 | `ink_at(point)` | Returns the ink there, or none for the bare bath. It undoes the actions from last to first. |
 | `outlines(tolerance, max_points = 1_000_000)` | Returns a polygon for each drop, oldest first, with a copy of its ink. It fails with `:out_of_points` if they need more than `max_points` in all, and with `:tolerance_too_fine` if rounding wouldn't allow that tolerance. |
 | `origin(point)` | Returns which drop a point came from and where it landed, which lets you shade or texture a drop. |
-| `carry(point, first = 0)` | Returns where a point ends up after the actions from index `first` on. |
+| `carry(point, first = 0)` | Returns where a point ends up after the actions from index `first` on. It panics if `first` is more than the number of actions. |
 
-An edge's error is measured after the last action, at six places along it and at each corner that a
-tooth or a stylus left between them. The edge is split if any is over the tolerance, or if a tooth,
-a drop or a turn of a spiral could have slipped between them. Between those places the error can be
-a little more: the tests allow 1.2 times the tolerance. Outlines that lie closer together than that
-may cross.
+An edge's error is measured after the last action, at six places along it, at each corner that a
+tooth or a stylus left between them, and where it may just graze one's path. The edge is split if
+any is over the tolerance, or if a tooth, a drop or a turn of a spiral could have slipped between
+them. Between those places the error can be a little more: the tests allow 1.2 times the tolerance.
+Outlines that lie closer together than that may cross. Steep strokes that are piled on one spot can
+magnify rounding by much more, as the open questions in NOTES.md explain.
 
 `ink_at` takes time in proportion to the number of actions, and `outlines` to that times the number
-of points. The demo has 125 actions, and takes under a second for its 119,000 points or its 540,000
-pixels.
+of points and corners. The demo has 125 actions, and takes about a second for its 120,000 points or
+its 540,000 pixels. Each stroke that crosses an outline leaves corners, so their time grows with the
+square of such strokes: 1,000 across one drop take 0.1 s, and 8,000 take 6 s.
 
 ## What's proved
 For any actions, with Int or the demo's colors as the ink:
@@ -81,12 +83,13 @@ For any actions, with Int or the demo's colors as the ink:
 ## What's only tested
 The proofs take the geometry as given. It's tested with worked examples, hard cases, and random
 patterns against a plain version (tests/model.tests).
-- Where one action takes a point, that undoing it puts the point back, and that nothing overflows
-  within the limits.
+- Where one action takes a point, however far off it is, that undoing it puts the point back, and
+  that nothing overflows within the limits.
 - That the pieces which are measured lie on the drop's true edge, that their corners are found, and
   that nothing slips between the samples. So the proofs say nothing of how many points an outline
   needs, or of the error between the measured places.
 - That the true edge stays within 1.2 tolerances of the outline, even at the finest tolerance.
-  That's no strict bound, but the worst of half a million random patterns was 1.06.
+  That's no strict bound. The worst of half a million random patterns was 1.09, and of as many with
+  strokes that nearly cancel, 1.38. Rounding can add more, as NOTES.md says.
 - That painting the outlines gives `ink_at`'s picture.
 - That the finest tolerance is the number that NOTES.md describes.
