@@ -55,7 +55,7 @@ tooth or a stylus left between them, and where it may just graze one's path. The
 any is over the tolerance, or if a tooth, a drop or a turn of a spiral could have slipped between
 them. Between those places the error can be a little more: the tests allow 1.2 times the tolerance.
 Outlines that lie closer together than that may cross. Steep strokes that are piled on one spot can
-magnify rounding by much more, as the open questions in NOTES.md explain.
+magnify rounding by much more, as NOTES.md warns.
 
 `ink_at` takes time in proportion to the number of actions, and `outlines` to that times the number
 of points and corners. The demo has 125 actions, and takes about a second for its 120,000 points or
