@@ -36,7 +36,7 @@ pub fn Swirl.reversed(self) -> Swirl { Swirl { ..self, angle: -@angle } }
 // The field of an action that holds a number which can't be used.
 pub table Field | needs: Str {
   center        | "coordinates from -1e50 to 1e50"
-  radius        | "a length from 1e-50 to 1e50"
+  radius        | "a length from 1e-50 to 1e50, or 0 for a swirl"
   through       | "coordinates from -1e50 to 1e50"
   pull          | "coordinates from -1e50 to 1e50"
   reach         | "a length from 1e-50 to 1e50"

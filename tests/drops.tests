@@ -52,7 +52,7 @@ test "a drop with a bad number is refused, and the failure says which" {
 }
 
 expect "{BadAction { index: 3, field: :radius }}"
-  == "action 3's radius needs a length from 1e-50 to 1e50"
+  == "action 3's radius needs a length from 1e-50 to 1e50, or 0 for a swirl"
 
 unique type Pigment { name: Text }
 

@@ -53,7 +53,7 @@ test "an angle can be -1e15 or 1e15, and not one float beyond" {
 test "a refusal names the field, and gives the limits that are enforced" {
   expect Field.all.map(field => "{BadAction { index: 2, field }}") == [
     "action 2's center needs coordinates from -1e50 to 1e50",
-    "action 2's radius needs a length from 1e-50 to 1e50",
+    "action 2's radius needs a length from 1e-50 to 1e50, or 0 for a swirl",
     "action 2's through needs coordinates from -1e50 to 1e50",
     "action 2's pull needs coordinates from -1e50 to 1e50",
     "action 2's reach needs a length from 1e-50 to 1e50",
