@@ -4,17 +4,21 @@
 // Each works out a shift and adds it to the point. Rebuilding the point from an action's center
 // would round it as coarsely as that center, however far off that is and however little it moves.
 
-import math { pi }
+part weaves
+
+import math { pi, tau }
 import vectors { vec2 }
-import ./actions { Action, Comb, Point, Swirl }
+import ./actions { Action, Comb, Point, Swirl, Wave }
 import ./samples { Corner, Samples, sample_count }
 
 // An action without its ink, and with whatever can be worked out ahead of time.
-pub type Deformation = spread(Spread) | shear(Shear) | twist(Swirl)
+pub type Deformation = spread(Spread) | shear(Shear) | weave(Weave) | twist(Swirl)
 
 pub fn Deformation.of<Ink>(action: Action<Ink>) -> Deformation {
   match action {
     :drop(drop) => :spread(Spread { center: drop.center, radius: drop.radius })
+    :comb(comb) if comb.wave is some(wave) and wave.sway != 0.0 and comb.pull != vec2(0.0, 0.0) =>
+      :weave(Weave.of(comb, wave))
     :comb(comb) => :shear(Shear.of(comb))
     :swirl(swirl) => :twist(swirl)
   }
@@ -25,6 +29,7 @@ pub fn Deformation.apply(self, point: Point) -> Point {
   match self {
     :spread(spread) => spread.apply(point)
     :shear(shear) => point + shear.shift(point)
+    :weave(weave) => weave.apply(point)
     :twist(swirl) => twist(swirl, point)
   }
 }
@@ -44,6 +49,7 @@ pub inline fn Deformation.apply_to_each(self, edit samples: Samples) {
   match self {
     :spread(spread) => samples.move_each(point => spread.apply(point))
     :shear(shear) => samples.move_each(point => point + shear.shift(point))
+    :weave(weave) => samples.move_each(point => weave.apply(point))
     :twist(swirl) => samples.move_each(point => twist(swirl, point))
   }
 }
@@ -53,6 +59,7 @@ pub fn Deformation.undo(self, point: Point) -> Point? {
   match self {
     :spread(spread) => spread.undo(point)
     :shear(shear) => point - shear.shift(point)
+    :weave(weave) => weave.undo(point)
     :twist(swirl) => twist(swirl.reversed(), point)
   }
 }
@@ -71,6 +78,7 @@ pub inline fn Deformation.could_slip_between(self, samples: Samples) -> Bool {
       limit = max(shear.finest_detail, shear.distance_to_tooth(side) / 2.0)
       samples.any(sample => (shear.side(sample) - side).abs() > limit)
     }
+    :weave(_) => false
     :twist(swirl) => {
       distance = (middle - swirl.center).length()
       limit = max(swirl.reach, (distance - swirl.radius).abs() / 2.0)
@@ -97,7 +105,7 @@ inline fn strays_radially(samples: Samples, center: Point, limit: F64) -> Bool {
 // much further from an edge than the samples beside it are, so it has to be measured too.
 pub inline fn Deformation.add_corners(self, samples: Samples, edit corners: List<Corner>) {
   match self {
-    :spread(_) => {}
+    :spread(_) | :weave(_) => {}
     :shear(shear) => samples.add_corners(
       edit corners,
       (start, end) => shear.crossing(start, end),
@@ -114,7 +122,7 @@ pub inline fn Deformation.add_corners(self, samples: Samples, edit corners: List
 // Whether this leaves a corner in a short line.
 pub fn Deformation.creases(self, start: Point, end: Point) -> Bool {
   match self {
-    :spread(_) => false
+    :spread(_) | :weave(_) => false
     :shear(shear) => shear.crossing(start, end) is not none
     :twist(swirl) => crossing(swirl, start, end) is not none
   }
@@ -126,6 +134,7 @@ pub fn Deformation.tightest_bend(self) -> F64 {
   match self {
     :spread(spread) => spread.radius
     :shear(shear) => shear.finest_detail
+    :weave(weave) => weave.shear.finest_detail
     :twist(swirl) => swirl.reach / (1.0 + swirl.angle.abs())
   }
 }
@@ -136,6 +145,7 @@ pub fn Deformation.extent(self) -> F64 {
   match self {
     :spread(spread) => spread.center.length() + spread.radius
     :shear(shear) => shear.through.length() + shear.pull.length()
+    :weave(weave) => weave.shear.through.length() + weave.length + weave.wave.sway
     :twist(swirl) => swirl.center.length() + swirl.radius
   }
 }
@@ -145,6 +155,7 @@ pub fn Deformation.steepness(self) -> F64 {
   match self {
     :spread(_) => 1.0
     :shear(shear) => 1.0 + shear.pull.length() / shear.reach
+    :weave(weave) => 1.0 + weave.length / weave.shear.reach
     :twist(swirl) => 1.0 + swirl.angle.abs() * (1.0 + swirl.radius / swirl.reach)
   }
 }
@@ -210,15 +221,16 @@ fn Shear.of(comb: Comb) -> Shear {
   }
 }
 
+inline fn Shear.shift(self, point: Point) -> Point { @pull * @share_of_pull(@side(point)) }
+
 // Between two teeth, both pull. Their sum is scaled so that a tooth moves ink by exactly `pull`.
-inline fn Shear.shift(self, point: Point) -> Point {
-  side = @side(point)
+inline fn Shear.share_of_pull(self, side: F64) -> F64 {
   distance = @distance_to_tooth(side)
   nearest = (-distance / @reach).exp()
-  if side.abs() >= @half_width { return @pull * nearest }
+  if side.abs() >= @half_width { return nearest }
 
   other = ((distance - @spacing) / @reach).exp()
-  @pull * ((nearest + other) / (1.0 + @overlap))
+  (nearest + other) / (1.0 + @overlap)
 }
 
 // Returns how far a point is along the row of teeth, from its middle.

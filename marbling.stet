@@ -14,6 +14,8 @@ pub type Point = actions.Point
 pub type Action<Ink> = actions.Action<Ink>
 pub type Drop<Ink> = actions.Drop<Ink>
 pub type Comb = actions.Comb
+pub type Wave = actions.Wave
+pub type WaveShape = actions.WaveShape
 pub type Swirl = actions.Swirl
 pub type Field = actions.Field
 

@@ -1,10 +1,11 @@
 // The limits on an action's numbers, at their very edges.
 
-import marbling { Action, BadAction, Bath, Comb, Field, Point, Swirl, point }
+import marbling { Action, BadAction, Bath, Comb, Field, Point, Swirl, Wave, WaveShape, point }
 import ./helpers { drop, refusal }
 
 const comb = Comb { through: point(0, 0), pull: point(0, 1), reach: 1, teeth: 2, spacing: 1 }
 const swirl = Swirl { center: point(0, 0), angle: 1, reach: 1, radius: 1 }
+const wave = Wave { shape: :smooth, sway: 1, wavelength: 1 }
 
 fn further_from_zero(x: F64) -> F64 { F64.from_bits(x.bits() + 1) }
 
@@ -16,6 +17,8 @@ fn with_length(length: F64) -> List<(Field, Action<Int>)> {
     (:radius, drop(0, 0, length, 0)),
     (:reach, :comb(Comb { ..comb, reach: length })),
     (:spacing, :comb(Comb { ..comb, spacing: length })),
+    (:sway, :comb(Comb { ..comb, wave: Wave { ..wave, sway: length } })),
+    (:wavelength, :comb(Comb { ..comb, wave: Wave { ..wave, wavelength: length } })),
     (:reach, :swirl(Swirl { ..swirl, reach: length })),
     (:radius, :swirl(Swirl { ..swirl, radius: length })),
   ]
@@ -50,6 +53,14 @@ test "an angle can be -1e15 or 1e15, and not one float beyond" {
   expect refusal(:swirl(Swirl { ..swirl, angle: further_from_zero(angle) })) == :angle
 }
 
+test "a phase has the limits of an angle" {
+  phase = each(1e15, -1e15)
+  expect refusal(:comb(Comb { ..comb, wave: Wave { ..wave, phase } })) is none
+
+  beyond = Wave { ..wave, phase: further_from_zero(phase) }
+  expect refusal(:comb(Comb { ..comb, wave: beyond })) == :phase
+}
+
 test "a refusal names the field, and gives the limits that are enforced" {
   expect Field.all.map(field => "{BadAction { index: 2, field }}") == [
     "action 2's center needs coordinates from -1e50 to 1e50",
@@ -60,6 +71,9 @@ test "a refusal names the field, and gives the limits that are enforced" {
     "action 2's teeth needs a count of at least 1",
     "action 2's spacing needs a length from 1e-50 to 1e50",
     "action 2's angle needs a number from -1e15 to 1e15",
+    "action 2's sway needs a length from 1e-50 to 1e50, or 0",
+    "action 2's wavelength needs a length from 1e-50 to 1e50",
+    "action 2's phase needs a number from -1e15 to 1e15",
   ]
 }
 
@@ -75,6 +89,17 @@ test "of two bad actions, the first is reported" {
   expect Bath.of(actions) fails BadAction { index: 1, field: :teeth }
 }
 
+fn extreme_waves() -> List<Wave> {
+  var waves = List<Wave>()
+  for shape in WaveShape.all {
+    for sway in [1e-50, 1e50] {
+      for wavelength in [1e-50, 1e50] { waves.push(Wave { shape, sway, wavelength, phase: 1e15 }) }
+    }
+  }
+
+  waves
+}
+
 // Every way to put an action's numbers at their limits, in and around one place.
 fn extreme_actions(at: Point) -> List<Action<Int>> {
   var actions = List<Action<Int>>()
@@ -83,7 +108,9 @@ fn extreme_actions(at: Point) -> List<Action<Int>> {
     for reach in [1e-50, 1e50] {
       for pull in [point(0, 0), point(5e-324, 5e-324), point(1e50, -1e50)] {
         for teeth in [1, 2, Int.max_value()] {
-          actions.push(:comb(Comb { through: at, pull, reach, teeth, spacing: length }))
+          straight = Comb { through: at, pull, reach, teeth, spacing: length }
+          actions.push(:comb(straight))
+          for extreme in extreme_waves() { actions.push(:comb(Comb { ..straight, wave: extreme })) }
         }
       }
 

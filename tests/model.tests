@@ -1,6 +1,7 @@
 // A plain version of the bath, which shares no arithmetic with the package, and patterns to try.
 
-import marbling { Action, Bath, Comb, Drop, Point, Swirl, point }
+import marbling { Action, Bath, Comb, Drop, Point, Swirl, Wave, WaveShape, point }
+import math { pi }
 import random
 import ./helpers { is_near }
 
@@ -11,7 +12,12 @@ pub fn moved(action: Action<Int>, start: Point) -> Point {
       (distance, bearing) = polar(start, drop.center)
       from_polar(drop.center, distance.hypot(drop.radius), bearing)
     }
-    :comb(comb) => start + comb.pull * share_of_pull(comb, start)
+    :comb(comb) => {
+      (along, offset) = along_and_offset(comb, start)
+      share = share_of_pull(comb, offset)
+      drift = swing(comb, along + comb.pull.length() * share) - swing(comb, along)
+      from_polar(start + comb.pull * share, drift, heading(comb) + pi / 2.0)
+    }
     :swirl(swirl) => {
       (distance, bearing) = polar(start, swirl.center)
       turn = swirl.angle / ((distance - swirl.radius).abs() / swirl.reach).exp()
@@ -26,10 +32,33 @@ pub fn moved_by_all(actions: [Action<Int>], start: Point) -> Point {
   at
 }
 
-// Between two teeth, the ink hangs like a chain.
-fn share_of_pull(comb: Comb, at: Point) -> F64 {
+fn heading(comb: Comb) -> F64 { comb.pull.y.atan2(comb.pull.x) }
+
+fn along_and_offset(comb: Comb, at: Point) -> (F64, F64) {
   (distance, bearing) = polar(at, comb.through)
-  side = distance * (bearing - comb.pull.y.atan2(comb.pull.x)).sin()
+  along = distance * (bearing - heading(comb)).cos()
+  (along, distance * (bearing - heading(comb)).sin() - swing(comb, along))
+}
+
+// Where the part of a comb that's at this offset is, once it has been drawn this far.
+pub fn on_path(comb: Comb, along: F64, offset: F64) -> Point {
+  middle = from_polar(comb.through, along, heading(comb))
+  from_polar(middle, offset + swing(comb, along), heading(comb) + pi / 2.0)
+}
+
+fn swing(comb: Comb, along: F64) -> F64 {
+  wave = comb.wave else return 0.0
+  angle = 2.0 * pi * along / wave.wavelength + wave.phase
+  match wave.shape {
+    :smooth => wave.sway * angle.sin()
+
+    // It falls evenly with the angle from the nearest crest.
+    :zigzag => wave.sway * (1.0 - angle.cos().atan2(angle.sin()).abs() / (pi / 2.0))
+  }
+}
+
+// Between two teeth, the ink hangs like a chain.
+fn share_of_pull(comb: Comb, side: F64) -> F64 {
   teeth = List.filled_by(comb.teeth, i => (F64(i) - F64(comb.teeth - 1) / 2.0) * comb.spacing)
   next = teeth.find_where(tooth => tooth > side)
     else return ((teeth[comb.teeth - 1] - side) / comb.reach).exp()
@@ -94,9 +123,36 @@ pub fn any_actions(edit rng: random.Rng, count: Size = 7) -> List<Action<Int>> {
   actions
 }
 
+// Half of these have their turns and zeros on the grid too.
+pub fn any_wave(edit rng: random.Rng) -> Wave {
+  shape = WaveShape.all[rng.below(2)]
+  if rng.below(2) == 0 {
+    (sway, wavelength) = (F64(1 + rng.below(2)) / 4.0, F64(1 + rng.below(4)))
+    return Wave { shape, sway, wavelength, phase: F64(rng.below(4)) * pi / 2.0 }
+  }
+
+  wavelength = between(edit rng, -1.5, 2).exp()
+  sway = wavelength * between(edit rng, -5, -0.5).exp()
+  Wave { shape, sway, wavelength, phase: between(edit rng, -7, 7) }
+}
+
+// Gives a wave to most of the combs.
+pub fn waved(edit rng: random.Rng, actions: [Action<Int>]) -> List<Action<Int>> {
+  actions.map(action => match action {
+    :comb(comb) if rng.below(4) > 0 => :comb(Comb { ..comb, wave: any_wave(edit rng) })
+    else => action
+  })
+}
+
+// Runs the test that calls it on these actions as they are, and again with waves.
+pub fn straight_or_waved(seed: u64, actions: [Action<Int>]) -> List<Action<Int>> {
+  var rng = random.new(~seed)
+  each(copy actions, waved(edit rng, actions))
+}
+
 test "ink is found wherever the plain version carries it" (seed: u64) {
   var rng = random.new(seed)
-  actions = any_actions(edit rng)
+  actions = straight_or_waved(seed, any_actions(edit rng))
   bath = Bath.of(actions)
   for index, action in actions {
     :drop(drop) = action else continue
@@ -111,7 +167,7 @@ test "ink is found wherever the plain version carries it" (seed: u64) {
 
 test "the bare bath is found wherever the plain version carries it" (seed: u64) {
   var rng = random.new(seed)
-  actions = any_actions(edit rng)
+  actions = straight_or_waved(seed, any_actions(edit rng))
   bath = Bath.of(actions)
   start = point(between(edit rng, -3, 3), between(edit rng, -3, 3))
   end = moved_by_all(actions, start)
