@@ -73,12 +73,8 @@ pub inline fn Deformation.could_slip_between(self, samples: Samples) -> Bool {
       limit = (middle - spread.center).length_squared() / 4.0
       samples.any(sample => (sample - middle).length_squared() > limit)
     }
-    :shear(shear) => {
-      side = shear.side(middle)
-      limit = max(shear.finest_detail, shear.distance_to_tooth(side) / 2.0)
-      samples.any(sample => (shear.side(sample) - side).abs() > limit)
-    }
-    :weave(_) => false
+    :shear(shear) => shear.could_slip_between(samples)
+    :weave(weave) => not weave.is_followed_by(samples)
     :twist(swirl) => {
       distance = (middle - swirl.center).length()
       limit = max(swirl.reach, (distance - swirl.radius).abs() / 2.0)
@@ -105,16 +101,13 @@ inline fn strays_radially(samples: Samples, center: Point, limit: F64) -> Bool {
 // much further from an edge than the samples beside it are, so it has to be measured too.
 pub inline fn Deformation.add_corners(self, samples: Samples, edit corners: List<Corner>) {
   match self {
-    :spread(_) | :weave(_) => {}
-    :shear(shear) => samples.add_corners(
-      edit corners,
-      (start, end) => shear.crossing(start, end),
-      point => shear.nearest_on_path(point),
-    )
+    :spread(_) => {}
+    :shear(shear) => shear.add_corners(samples, edit corners)
+    :weave(weave) => weave.add_corners(samples, edit corners)
     :twist(swirl) => samples.add_corners(
       edit corners,
       (start, end) => crossing(swirl, start, end),
-      point => nearest_on_path(swirl, point),
+      (sample, _) => nearest_on_path(swirl, sample),
     )
   }
 }
@@ -122,8 +115,9 @@ pub inline fn Deformation.add_corners(self, samples: Samples, edit corners: List
 // Whether this leaves a corner in a short line.
 pub fn Deformation.creases(self, start: Point, end: Point) -> Bool {
   match self {
-    :spread(_) | :weave(_) => false
+    :spread(_) => false
     :shear(shear) => shear.crossing(start, end) is not none
+    :weave(weave) => weave.creases(start, end)
     :twist(swirl) => crossing(swirl, start, end) is not none
   }
 }
@@ -240,6 +234,20 @@ inline fn Shear.distance_to_tooth(self, side: F64) -> F64 {
   if side.abs() >= @half_width { return side.abs() - @half_width }
   spacings = side / @spacing - @phase
   (spacings - spacings.round_half_even()).abs() * @spacing
+}
+
+inline fn Shear.could_slip_between(self, samples: Samples) -> Bool {
+  side = @side(samples.middle())
+  limit = max(@finest_detail, @distance_to_tooth(side) / 2.0)
+  samples.any(sample => (@side(sample) - side).abs() > limit)
+}
+
+inline fn Shear.add_corners(self, samples: Samples, edit corners: List<Corner>) {
+  samples.add_corners(
+    edit corners,
+    (start, end) => @crossing(start, end),
+    (sample, _) => @nearest_on_path(sample),
+  )
 }
 
 // Returns the fraction of the way along a line at which a tooth crosses it, if one does. The line

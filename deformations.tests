@@ -38,3 +38,13 @@ test "samples stay within a swirl's reach, or come no more than halfway to its c
 test "samples come no more than halfway to a drop's center" {
   expect has_limit(:drop(Drop { center: vec2(1.0, 0.0), radius: 1, ink: 0 }), x: 4, limit: 1.5)
 }
+
+fn wavy(pull: Point, reach: F64, sway: F64, wavelength: F64) -> Action<Int> {
+  wave = Wave { shape: :zigzag, sway, wavelength }
+  :comb(Comb { through: vec2(0.0, 0.0), pull, reach, wave })
+}
+
+test "along a wavy tooth, samples stay within a quarter of a wave, and a reach of offset" {
+  expect has_limit(wavy(vec2(1e-9, 0.0), reach: 2, sway: 1, wavelength: 8), x: 0, limit: 2)
+  expect has_limit(wavy(vec2(1e-9, 0.0), reach: 0.1, sway: 1, wavelength: 8), x: 0, limit: 0.2)
+}

@@ -23,6 +23,12 @@ pub inline fn Samples.move_each(edit self, move: fn(Point) -> Point) {
   for i in 0..sample_count { @set(i, move(@get(i))) }
 }
 
+pub inline fn Samples.map(self, move: fn(Point) -> Point) -> Samples {
+  var moved = self
+  moved.move_each(move)
+  moved
+}
+
 // This tests them all, since stopping early would take a branch for each.
 pub inline fn Samples.any(self, matches: fn(Point) -> Bool) -> Bool {
   var count = 0
@@ -34,12 +40,13 @@ pub inline fn Samples.any(self, matches: fn(Point) -> Bool) -> Bool {
 pub data Corner { point: Point, fraction: F64 }
 
 // `crossing` is given two nearby points, and says how far from one to the other a stroke's path is.
-// `nearest` returns the nearest point on that path.
+// `grazed` is given a sample and a point just across the path from it, which the curve may reach.
+// It returns the place that would show that best.
 pub inline fn Samples.add_corners(
   self,
   edit corners: List<Corner>,
   crossing: fn(Point, Point) -> F64?,
-  nearest: fn(Point) -> Point,
+  grazed: fn(Point, Point) -> Point,
 ) {
   // Reading the samples one at a time in the loop below would make all tracing a tenth slower.
   var points = [vec2(0.0, 0.0); sample_count]
@@ -56,25 +63,25 @@ pub inline fn Samples.add_corners(
 
   // One is enough to show what the stroke does there. Adding one for each earlier corner would
   // multiply them whenever a stroke is repeated.
-  if corners.size == earlier and graze(points, corners, crossing, nearest) is some(corner) {
+  if corners.size == earlier and graze(points, corners, crossing, grazed) is some(corner) {
     corners.push(corner)
   }
 }
 
-// A curve can poke across a stroke's path and back between two samples. Returns a place on the path
+// A curve can poke across a stroke's path and back between two samples. Returns a place at the path
 // that it could reach, if there is one.
 inline fn graze(
   points: [Point; sample_count],
   corners: [Corner],
   crossing: fn(Point, Point) -> F64?,
-  nearest: fn(Point) -> Point,
+  grazed: fn(Point, Point) -> Point,
 ) -> Corner? {
   // A bend takes a curve no further beyond a sample than this, even if it's a sharp one.
   for i in 0..sample_count {
     inner = i.clamp(1, sample_count - 2)
     bulge = points[inner] * 2.0 - points[inner - 1] - points[inner + 1]
     if crossing(points[i], points[i] + bulge) is not none {
-      return Corner { point: nearest(points[i]), fraction: fraction(i) }
+      return Corner { point: grazed(points[i], points[i] + bulge), fraction: fraction(i) }
     }
   }
 

@@ -49,3 +49,75 @@ inline fn Weave.swing(self, cycles: F64) -> F64 {
 
 // Takes off the nearest whole number.
 inline fn wrapped(cycles: F64) -> F64 { cycles - cycles.round_half_even() }
+
+// Whether samples are close enough together to show each tooth, and each wave that their ink starts
+// or ends on. Samples that are whole waves apart would land in a straight row.
+fn Weave.is_followed_by(self, samples: Samples) -> Bool {
+  @is_in_half_a_wave(samples)
+    and not @shear.could_slip_between(samples.map(point => @straightened(point)))
+    and @is_in_half_a_wave(samples.map(point => @apply(point)))
+}
+
+inline fn Weave.is_in_half_a_wave(self, samples: Samples) -> Bool {
+  middle = samples.middle()
+  not samples.any(sample => (sample - middle).dot(@forward).abs() > @wave.wavelength / 4.0)
+}
+
+// Takes the swing off a point, which turns each tooth's path into the straight comb's.
+inline fn Weave.straightened(self, point: Point) -> Point { point - @swing_at(point) }
+
+inline fn Weave.swing_at(self, point: Point) -> Point { @shear.sideways * @swing(@cycles(point)) }
+
+// A zigzag leaves a corner in ink that starts on one of its turns, and in ink that ends on one.
+fn Weave.add_corners(self, samples: Samples, edit corners: List<Corner>) {
+  if @wave.shape is :smooth { return @add_tooth_corners(samples, edit corners) }
+
+  // A turn does nothing to the ink that stops short of it, so a graze is measured beyond it.
+  samples.add_corners(edit corners, (a, b) => @starting_turn(a, b), (_, beyond) => beyond)
+  @add_tooth_corners(samples, edit corners)
+  samples.add_corners(edit corners, (a, b) => @ending_turn(a, b), (_, beyond) => beyond)
+}
+
+fn Weave.add_tooth_corners(self, samples: Samples, edit corners: List<Corner>) {
+  var straight = corners.map(corner => Corner { ..corner, point: @straightened(corner.point) })
+  @shear.add_corners(samples.map(point => @straightened(point)), edit straight)
+  for corner in straight[corners.size..] {
+    corners.push(Corner { ..corner, point: corner.point + @swing_at(corner.point) })
+  }
+}
+
+fn Weave.creases(self, start: Point, end: Point) -> Bool {
+  if @shear.crossing(@straightened(start), @straightened(end)) is not none { return true }
+  @wave.shape is :zigzag and (@starting_turn(start, end) else @ending_turn(start, end)) is not none
+}
+
+// Returns the fraction of the way along a line at which it's level with a crest or a trough, if it
+// is. The line is too short for two.
+fn Weave.starting_turn(self, start: Point, end: Point) -> F64? {
+  (first, last) = (@cycles(start), @cycles(end))
+  nearest = nearest_turn((first + last) / 2.0)
+  if (first < nearest) == (last < nearest) { return none }
+  (nearest - first) / (last - first)
+}
+
+// The same, for where the line's ink ends up. It's stretched unevenly, so this has to search.
+fn Weave.ending_turn(self, start: Point, end: Point) -> F64? {
+  (first, last) = (@cycles(@apply(start)), @cycles(@apply(end)))
+  nearest = nearest_turn((first + last) / 2.0)
+  if (first < nearest) == (last < nearest) { return none }
+
+  var share = 0.0, step = 0.5
+  for _ in 0..turn_search_steps {
+    cycles = @cycles(@apply(start.mix(end, share + step)))
+    if (cycles < nearest) == (first < nearest) { share += step }
+    step /= 2.0
+  }
+
+  share
+}
+
+// This finds a turn to within a billionth of the gap between two samples.
+const turn_search_steps = 30
+
+// Crests and troughs are a quarter and three quarters of the way through each wave.
+inline fn nearest_turn(cycles: F64) -> F64 { (2.0 * cycles).floor() / 2.0 + 0.25 }

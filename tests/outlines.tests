@@ -2,7 +2,7 @@ import marbling { Action, Bath, Comb, OutlineError, Swirl, point }
 import math { pi }
 import random
 import ./helpers { drop, stylus }
-import ./model { any_actions, any_stroke, between, from_polar, moved_by_all }
+import ./model { any_actions, any_stroke, between, from_polar, moved_by_all, straight_or_waved }
 import ./polygons { area, perimeter, point_count }
 
 test "a bath with no drops has no outlines, and needs no points" {
@@ -42,7 +42,7 @@ test "an edge is split if its measured error is a hair over the tolerance, and n
 
 test "no edge has a measured error above the tolerance" (seed: u64) {
   var rng = random.new(seed)
-  strokes = List.filled_by(2, _ => any_stroke(edit rng))
+  strokes = straight_or_waved(seed, List.filled_by(2, _ => any_stroke(edit rng)))
   tolerance = between(edit rng, 0.003, 0.1)
   points = Bath.of([drop(0, 0, 1, 7)] + strokes).outlines(tolerance)[0].points
 
@@ -86,7 +86,8 @@ test "a stroke, wherever it comes, leaves the outlines' number and order alone" 
   var actions = any_actions(edit rng, 5)
   inks = actions.filter_map(action => if action is :drop(drop) { drop.ink } else { none })
   actions.insert(rng.below(6), any_stroke(edit rng))
-  expect Bath.of(actions).outlines(0.05).map(outline => outline.ink) == inks
+  bath = Bath.of(straight_or_waved(seed, actions))
+  expect bath.outlines(0.05).map(outline => outline.ink) == inks
 }
 
 test "a budget that's just enough changes nothing, and one point fewer is reported" {

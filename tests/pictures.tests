@@ -5,7 +5,7 @@ import marbling { Action, Bath, Comb, Outline, Point, Swirl, point }
 import math { pi }
 import random
 import ./helpers { drop, leeway, stylus }
-import ./model { any_actions, any_point, between, from_polar, moved_by_all }
+import ./model { any_actions, any_point, between, from_polar, moved_by_all, straight_or_waved }
 import ./polygons { area, distance_to_edge, painted_ink, perimeter, point_count }
 
 const tolerance = 0.01
@@ -130,7 +130,7 @@ test "a fine stroke is noticed, however many actions come before it" {
 
 test "the whole of each rim ends up close to its outline" (seed: u64) {
   var rng = random.new(seed)
-  actions = any_actions(edit rng)
+  actions = straight_or_waved(seed, any_actions(edit rng))
   for outline in Bath.of(actions).outlines(tolerance) {
     :drop(drop) = actions[outline.ink] else panic("an ink is its drop's index")
     for _ in 0..50 {
@@ -143,7 +143,7 @@ test "the whole of each rim ends up close to its outline" (seed: u64) {
 
 test "the outlines of any pattern paint its picture" (seed: u64) {
   var rng = random.new(seed)
-  bath = Bath.of(any_actions(edit rng))
+  bath = Bath.of(straight_or_waved(seed, any_actions(edit rng)))
   outlines = bath.outlines(tolerance)
   for _ in 0..100 {
     expect is_painted_right(bath, outlines, any_point(edit rng) * 1.3)

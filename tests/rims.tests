@@ -4,7 +4,7 @@ import marbling { Action, Bath, Comb, Point, Swirl, point }
 import math { pi }
 import random
 import ./helpers { drop, leeway, stylus }
-import ./model { any_stroke, between, from_polar, moved_by_all }
+import ./model { any_stroke, between, from_polar, moved_by_all, straight_or_waved }
 import ./polygons { distance_to_edge, distance_to_one_edge }
 
 // Returns a place on the first drop's true edge that's too far from its outline, if there is one.
@@ -117,7 +117,7 @@ fn needle_along(through: Point, needle: Point, gap: F64) -> List<Action<Int>> {
 
 // Whether a point of the unit circle ends up near its outline. A needle that's this thin could fall
 // between the steps of `stray_point`.
-fn is_outlined(strokes: [Action<Int>], start: Point, tolerance: F64) -> Bool {
+pub fn is_outlined(strokes: [Action<Int>], start: Point, tolerance: F64) -> Bool {
   outline = Bath.of([drop(0, 0, 1, 0)] + strokes).outlines(tolerance)[0].points
   distance_to_edge(outline, moved_by_all(strokes, start)) <= leeway * tolerance
 }
@@ -202,7 +202,7 @@ test "a swirl that runs along a rim leaves no corners in it" {
 test "no part of a rim strays from its outline, whatever the strokes" (seed: u64) {
   var rng = random.new(seed)
   actions = [drop(0, 0, 1.5, 0), any_stroke(edit rng), any_stroke(edit rng), any_stroke(edit rng)]
-  expect stray_point(actions, between(edit rng, 0.01, 0.05)) is none
+  expect stray_point(straight_or_waved(seed, actions), between(edit rng, 0.01, 0.05)) is none
 }
 
 // Returns swirls that cancel except within `gap` of a circle, and turn what's on it by about

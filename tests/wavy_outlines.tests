@@ -1,0 +1,93 @@
+// The outlines that a wavy comb leaves.
+
+import marbling { Action, Bath, Comb, Point, Wave, WaveShape, point }
+import math { pi }
+import ./helpers { drop, leeway }
+import ./model { from_polar, moved_by_all }
+import ./polygons { area, distance_to_edge, perimeter }
+import ./rims { is_outlined, stray_point }
+
+test "a drop is traced through forty waves, keeps its area, and can run out of points" {
+  wave = Wave { shape: each(WaveShape.all), sway: 1, wavelength: 1 }
+  comb = Comb { through: point(0, 0), pull: point(40, 0), reach: 2, wave }
+  actions = [drop(0, 0, 10, 7), :comb(comb)]
+  [outline] = Bath.of(actions).outlines(0.01) else panic("there's one drop")
+  expect area(outline.points).is_near(100.0 * pi, 0.001 * perimeter(outline.points))
+  expect stray_point(actions, 0.01) is none
+  expect Bath.of(actions).outlines(0.01, max_points: 50) fails :out_of_points(0)
+}
+
+// A unit drop has 32 edges at a tolerance of 0.01. The first runs up from the x axis.
+const edge_angle = pi / 16.0
+const first_edge = from_polar(point(0, 0), 1, edge_angle) - point(1, 0)
+
+fn is_first_edge_outlined(strokes: [Action<Int>]) -> Bool {
+  outline = Bath.of([drop(0, 0, 1, 0)] + strokes).outlines(0.01)[0].points
+  starts = List.filled_by(101, i => from_polar(point(0, 0), 1, edge_angle * F64(i) / 101.0))
+  starts.all(start => distance_to_edge(outline, moved_by_all(strokes, start)) <= leeway * 0.01)
+}
+
+test "waves are traced where an edge's samples start whole waves apart" {
+  waves = each(1.0, 7.0, 14.0)
+  wave = Wave { shape: each(WaveShape.all), sway: 0.015, wavelength: first_edge.length() / waves }
+  comb = Comb { through: point(1, 0), pull: first_edge / waves / 2.0, reach: 1e6, wave }
+  expect is_first_edge_outlined([:comb(comb)])
+}
+
+test "waves are traced where an edge's samples end whole waves apart" {
+  // The stroke runs across the edge, and shears it by ten times its length.
+  wavelength = 10.0 * first_edge.length() / 7.0
+  wave = Wave { shape: each(WaveShape.all), sway: 0.03, wavelength, phase: pi / 2.0 }
+  pull = first_edge.perpendicular() * 1e5
+  comb = Comb { through: point(1, 0), pull, reach: pull.length() / 10.0, wave }
+  expect is_first_edge_outlined([:comb(comb)])
+}
+
+// Three of these, a hair apart, cancel everywhere but on the middle one's path.
+test "a needle that's left on a wavy tooth's path is drawn out to its tip" {
+  bearing = each(0.4, 1.1, 2.0)
+  wave = Wave { shape: each(WaveShape.all), sway: 1, wavelength: 30 }
+  start = from_polar(point(0, 0), 1, bearing)
+  strokes = [(-1e-3, -100.0), (0.0, 200.0), (1e-3, -100.0)].map(((offset, pull)) => {
+    Action<Int>.comb(Comb {
+      through: start + point(offset, 0),
+      pull: point(0, pull),
+      reach: 1,
+      wave,
+    })
+  })
+
+  expect moved_by_all(strokes, start).length() > 1.05
+  expect is_outlined(strokes, start, 0.01)
+}
+
+// Returns zigzags that cancel, except in the ink that starts or ends within a hair of a turn. The
+// ink at `start` is `lead` short of one, and is carried a tenth of a wave.
+fn needle_at_turn(start: Point, forward: Point, lead: F64, hair: F64) -> List<Action<Int>> {
+  var strokes = List<Action<Int>>()
+  for (offset, strength) in [(-hair, 1.0), (0.0, -2.0), (hair, 1.0)] {
+    phase = (pi / 2.0).copysign(strength)
+    wave = Wave { shape: :zigzag, sway: 10.0 * strength.abs() / hair, wavelength: 100, phase }
+    comb = Comb { through: start + forward * (lead + offset), pull: forward * 10.0, reach: 1e30 }
+    strokes.push(:comb(Comb { ..comb, wave }))
+    strokes.push(:comb(comb.reversed()))
+  }
+
+  strokes
+}
+
+test "a corner is measured in ink that starts on a zigzag's turn, or ends on one" {
+  bearing = each(0.9, 1.3, 2.0)
+  start = from_polar(point(0, 0), 1, bearing)
+  strokes = needle_at_turn(start, point(1, 0), lead: each(0.0, 10.0), hair: 1e-3)
+  expect (moved_by_all(strokes, start).length() - 1.0).abs() > 0.1
+  expect is_outlined(strokes, start, 0.01)
+}
+
+test "a corner is measured in a rim that only grazes a zigzag's turn" {
+  start = from_polar(point(0, 0), 1, 0.3)
+  outward = from_polar(point(0, 0), 1, 0.28)
+  strokes = needle_at_turn(start, outward, lead: each(0.0, 10.0), hair: 5e-4)
+  expect moved_by_all(strokes, start).length() > 1.2
+  expect is_outlined(strokes, start, 0.1)
+}
