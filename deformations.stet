@@ -74,7 +74,7 @@ pub inline fn Deformation.could_slip_between(self, samples: Samples) -> Bool {
       samples.any(sample => (sample - middle).length_squared() > limit)
     }
     :shear(shear) => shear.could_slip_between(samples)
-    :weave(weave) => not weave.is_followed_by(samples)
+    :weave(weave) => weave.could_slip_between(samples)
     :twist(swirl) => {
       distance = (middle - swirl.center).length()
       limit = max(swirl.reach, (distance - swirl.radius).abs() / 2.0)

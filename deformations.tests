@@ -48,3 +48,7 @@ test "along a wavy tooth, samples stay within a quarter of a wave, and a reach o
   expect has_limit(wavy(vec2(1e-9, 0.0), reach: 2, sway: 1, wavelength: 8), x: 0, limit: 2)
   expect has_limit(wavy(vec2(1e-9, 0.0), reach: 0.1, sway: 1, wavelength: 8), x: 0, limit: 0.2)
 }
+
+test "samples that skip waves come no more than halfway to the strip that a tooth sweeps" {
+  expect has_limit(wavy(vec2(0.0, 1.0), reach: 1, sway: 3, wavelength: 1e-6), x: 4, limit: 0.5)
+}

@@ -36,8 +36,17 @@ pub inline fn Samples.any(self, matches: fn(Point) -> Bool) -> Bool {
   count > 0
 }
 
-// A sharp bend that's between two samples, and its fraction of the way along the whole curve.
+// A sharp bend or a ripple's crest that's between two samples, and its fraction of the way along
+// the whole curve.
 pub data Corner { point: Point, fraction: F64 }
+
+// Adds two corners for each sample, which are this far from it each way.
+pub fn Samples.add_to_each_side(self, edit corners: List<Corner>, offset: Point) {
+  for i in 0..sample_count {
+    corners.push(Corner { point: @get(i) + offset, fraction: fraction(i) })
+    corners.push(Corner { point: @get(i) - offset, fraction: fraction(i) })
+  }
+}
 
 // `crossing` is given two nearby points, and says how far from one to the other a stroke's path is.
 // `grazed` is given a sample and a point just across the path from it, which the curve may reach.

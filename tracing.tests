@@ -1,7 +1,7 @@
 // The spans that an outline is made of.
 
 import random
-import ./actions { Action, Comb, Drop, Swirl }
+import ./actions { Action, Comb, Drop, Swirl, Wave, WaveShape }
 
 const some_actions: List<Action<Int>> = [
   :drop(Drop { center: vec2(1.0, 0.0), radius: 1, ink: 0 }),
@@ -55,4 +55,30 @@ test "an arc whose ends are at different distances from its pivot runs evenly be
     (1.0, arc.end),
   )
   expect (arc.at(fraction) - expected).length() < 1e-12
+}
+
+// Its samples are whole waves apart, so nothing about them gives the waves away.
+test "a span is only an edge if the waves that it skips are too small to show" (seed: u64) {
+  var rng = random.new(seed)
+  sway = F64(10).pow(-2.0 - 7.0 * rng.float())
+  wave = Wave { shape: each(WaveShape.all), sway, wavelength: 0.1, phase: 7.0 * rng.float() }
+  reach = F64(10).pow(-4.0 * rng.float())
+  through = vec2(0.0, sway + 15.0 * reach * rng.float())
+
+  // A stroke that runs beside the span magnifies its ripples a thousand times.
+  beside = Comb { through: vec2(0.0, -1e-3), pull: vec2(each(0.0, 3.0), 0.0), reach: 1e-3 }
+  combs = [Comb { through, pull: vec2(0.05, 0.0), reach, wave }, beside]
+  deformations = combs.map(comb => Deformation.of<Int>(:comb(comb)))
+  span = Span { start: vec2(0.0, 0.0), end: vec2(0.7, 0.0), stage: 0, pivot: none }
+  curve = Tracer(deformations, 1).carry(span) else return
+
+  var worst = 0.0
+  for step in 0..100 {
+    fraction = F64(step) / 100.0
+    end = deformations[1].apply(deformations[0].apply(span.at(fraction)))
+    worst = max(worst, (end - curve.samples.first().mix(curve.samples.get(7), fraction)).length())
+  }
+
+  // Any less than this is rounding. README.md allows 1.2 tolerances between the measured places.
+  if worst > 1e-12 { expect not curve.is_straight(worst / 1.2) }
 }

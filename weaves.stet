@@ -50,6 +50,41 @@ inline fn Weave.swing(self, cycles: F64) -> F64 {
 // Takes off the nearest whole number.
 inline fn wrapped(cycles: F64) -> F64 { cycles - cycles.round_half_even() }
 
+// Waves only ripple what the straight comb would do if the samples are well clear of the strip that
+// a tooth sweeps, or if the sway is slight. Samples may then skip them, as `add_corners` allows
+// for.
+fn Weave.could_slip_between(self, samples: Samples) -> Bool {
+  middle = samples.middle()
+  limit = max(@shear.finest_detail - ripple_margin * @wave.sway, @clearance(middle) / 2.0)
+  samples.any(sample => (sample - middle).dot(@shear.sideways).abs() >= limit)
+    and not @is_followed_by(samples)
+}
+
+// Returns how far a point is from the nearest strip that a tooth sweeps. It's negative inside one.
+inline fn Weave.clearance(self, point: Point) -> F64 {
+  @shear.distance_to_tooth(@shear.side(point)) - @wave.sway
+}
+
+// Returns about how much the shift of ink with this clearance can vary over a wave, forward and
+// sideways.
+fn Weave.ripple(self, clearance: F64) -> (F64, F64) {
+  advance = @length * (-max(clearance, 0.0) / @shear.reach).exp()
+  width = 2.0 * @wave.sway
+  (advance * min(width / @shear.reach, 1.0), min(advance * @slope(), width))
+}
+
+// A ripple that's skipped counts as this many times its size, since it adds to the edge's own error
+// and to other strokes' ripples.
+const ripple_margin = 16.0
+
+// Returns the steepest slope of a tooth's path.
+fn Weave.slope(self) -> F64 {
+  match @wave.shape {
+    :smooth => tau * @wave.sway / @wave.wavelength
+    :zigzag => 4.0 * @wave.sway / @wave.wavelength
+  }
+}
+
 // Whether samples are close enough together to show each tooth, and each wave that their ink starts
 // or ends on. Samples that are whole waves apart would land in a straight row.
 fn Weave.is_followed_by(self, samples: Samples) -> Bool {
@@ -68,8 +103,27 @@ inline fn Weave.straightened(self, point: Point) -> Point { point - @swing_at(po
 
 inline fn Weave.swing_at(self, point: Point) -> Point { @shear.sideways * @swing(@cycles(point)) }
 
-// A zigzag leaves a corner in ink that starts on one of its turns, and in ink that ends on one.
+// Where the samples skip waves, the corners are the furthest that a ripple could take the curve.
+// They go through the later actions too, so the waves are traced just if they'd show in the end.
 fn Weave.add_corners(self, samples: Samples, edit corners: List<Corner>) {
+  var clearance = F64.infinity()
+  for i in 0..sample_count { clearance = min(clearance, @clearance(samples.get(i))) }
+  for corner in corners { clearance = min(clearance, @clearance(corner.point)) }
+
+  (forward, sideways) = @ripple(clearance)
+  if forward + sideways <= F64.epsilon() * samples.middle().length() {
+    @shear.add_corners(samples, edit corners)
+  } else if @is_followed_by(samples) {
+    @add_sharp_corners(samples, edit corners)
+  } else {
+    @shear.add_corners(samples, edit corners)
+    samples.add_to_each_side(edit corners, @forward * (forward * ripple_margin))
+    samples.add_to_each_side(edit corners, @shear.sideways * (sideways * ripple_margin))
+  }
+}
+
+// A zigzag leaves a corner in ink that starts on one of its turns, and in ink that ends on one.
+fn Weave.add_sharp_corners(self, samples: Samples, edit corners: List<Corner>) {
   if @wave.shape is :smooth { return @add_tooth_corners(samples, edit corners) }
 
   // A turn does nothing to the ink that stops short of it, so a graze is measured beyond it.

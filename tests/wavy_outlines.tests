@@ -2,8 +2,9 @@
 
 import marbling { Action, Bath, Comb, Point, Wave, WaveShape, point }
 import math { pi }
-import ./helpers { drop, leeway }
-import ./model { from_polar, moved_by_all }
+import random
+import ./helpers { drop, leeway, stylus }
+import ./model { between, from_polar, moved_by_all }
 import ./polygons { area, distance_to_edge, perimeter }
 import ./rims { is_outlined, stray_point }
 
@@ -90,4 +91,47 @@ test "a corner is measured in a rim that only grazes a zigzag's turn" {
   strokes = needle_at_turn(start, outward, lead: each(0.0, 10.0), hair: 5e-4)
   expect moved_by_all(strokes, start).length() > 1.2
   expect is_outlined(strokes, start, 0.1)
+}
+
+// Whether a stroke leaves a drop of radius 10 with no more than twice its points.
+fn spends_little(comb: Comb) -> Bool {
+  alone = Bath.of([drop(0, 0, 10, 7)]).outlines(0.01)[0].points.size
+  Bath.of([drop(0, 0, 10, 7), :comb(comb)]).outlines(0.01)[0].points.size <= 2 * alone
+}
+
+test "a stroke that's too far off to move an outline spends no points on its waves" {
+  (y, sway) = each((100.0, 1.0), (30.0, 1.0), (100.0, 65.0))
+  wave = Wave { shape: each(WaveShape.all), sway, wavelength: sway * each(0.001, 0.03, 1.0) }
+  expect spends_little(Comb { through: point(0, y), pull: point(5, 0), reach: 1, wave })
+}
+
+test "nor does one whose teeth pass far to each side" {
+  wave = Wave { shape: each(WaveShape.all), sway: 1, wavelength: 0.001 }
+  fork = Comb { through: point(0, 0), pull: point(3, 4), reach: 1, teeth: 2, spacing: 80, wave }
+  expect spends_little(fork)
+}
+
+test "nor does one whose sway is far too slight to show" {
+  wave = Wave { shape: each(WaveShape.all), sway: each(1e-7, 1e-50), wavelength: 1e-7 }
+  through = point(0, each(3.0, 10.0))
+  expect spends_little(Comb { through, pull: point(1, 0), reach: 2, wave })
+}
+
+test "faint waves are traced where a later stroke makes them show" {
+  // These ripple the rim by a fiftieth of the tolerance, and the stylus magnifies that 200 times.
+  wave = Wave { shape: each(WaveShape.all), sway: 1e-5, wavelength: edge_angle / 256.0 / 7.0 }
+  faint = Comb { through: point(0, 0), pull: point(0, wave.wavelength / 2.0), reach: 1e6, wave }
+  strokes: List<Action<Int>> = [:comb(faint), stylus(1.0001, 0.05, 1e-4)]
+  expect stray_point([drop(0, 0, 1, 0)] + strokes, 0.001) is none
+}
+
+test "waves are traced wherever they show, however far off or slight they are" (seed: u64) {
+  var rng = random.new(seed)
+  wavelength = first_edge.length() / F64(1 + rng.below(21))
+  wave = Wave { shape: each(WaveShape.all), sway: between(edit rng, -8, -2).exp(), wavelength }
+  reach = between(edit rng, -4, 0).exp()
+  outward = from_polar(point(0, 0), 1, edge_angle / 2.0)
+  through = outward * (1.0 + wave.sway + reach * between(edit rng, 0, 8))
+  comb = Comb { through, pull: first_edge, reach, wave }
+  expect is_first_edge_outlined([:comb(comb)])
 }
