@@ -46,6 +46,8 @@
   steepest stroke. The failure gives the number. An action's extent is its distance from the origin
   plus its radius or its pull. A comb's steepness is 1 + `pull` / `reach`, and a swirl's is
   1 + |`angle`| × (1 + `radius` / `reach`).
+- A wave adds its sway to its comb's extent, and multiplies its steepness by 1 + s + s² / 256. Here s
+  is its steepest slope: 2π × `sway` / `wavelength`, or 4 × `sway` / `wavelength` for a zigzag.
 - Every turn of a spiral and every tooth that crosses an outline is traced, however coarse the
   tolerance, so a swirl of very many turns or a comb of very many teeth can use up the budget.
 - Every wave that could show in an outline is traced, even if only a later action makes it show.

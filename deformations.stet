@@ -112,8 +112,22 @@ pub inline fn Deformation.add_corners(self, samples: Samples, edit corners: List
   }
 }
 
-// Whether this leaves a corner in a short line.
-pub fn Deformation.creases(self, start: Point, end: Point) -> Bool {
+// Whether this leaves a corner in a short line, or could bend it by more than `least`.
+pub fn Deformation.distorts(self, start: Point, end: Point, least: F64) -> Bool {
+  if self is :weave(weave)
+      and weave.is_faint(min(weave.clearance(start), weave.clearance(end)), least) {
+    return Deformation.shear(weave.shear).bends_or_creases(start, end, least)
+  }
+
+  @bends_or_creases(start, end, least)
+}
+
+inline fn Deformation.bends_or_creases(self, start: Point, end: Point, least: F64) -> Bool {
+  length = (end - start).length()
+  length * length > least * @tightest_bend() or @creases(start, end)
+}
+
+fn Deformation.creases(self, start: Point, end: Point) -> Bool {
   match self {
     :spread(_) => false
     :shear(shear) => shear.crossing(start, end) is not none
@@ -124,11 +138,11 @@ pub fn Deformation.creases(self, start: Point, end: Point) -> Bool {
 
 // Returns about the least radius of the bends that this makes, not counting its corners or how far
 // it stretches them.
-pub fn Deformation.tightest_bend(self) -> F64 {
+fn Deformation.tightest_bend(self) -> F64 {
   match self {
     :spread(spread) => spread.radius
     :shear(shear) => shear.finest_detail
-    :weave(weave) => weave.shear.finest_detail
+    :weave(weave) => weave.tightest_bend()
     :twist(swirl) => swirl.reach / (1.0 + swirl.angle.abs())
   }
 }
@@ -149,7 +163,7 @@ pub fn Deformation.steepness(self) -> F64 {
   match self {
     :spread(_) => 1.0
     :shear(shear) => 1.0 + shear.pull.length() / shear.reach
-    :weave(weave) => 1.0 + weave.length / weave.shear.reach
+    :weave(weave) => weave.steepness()
     :twist(swirl) => 1.0 + swirl.angle.abs() * (1.0 + swirl.radius / swirl.reach)
   }
 }

@@ -52,3 +52,10 @@ test "along a wavy tooth, samples stay within a quarter of a wave, and a reach o
 test "samples that skip waves come no more than halfway to the strip that a tooth sweeps" {
   expect has_limit(wavy(vec2(0.0, 1.0), reach: 1, sway: 3, wavelength: 1e-6), x: 4, limit: 0.5)
 }
+
+test "a zigzag creases a short line at its tooth, and where the ink starts or ends on a turn" {
+  // There's a crest at x = 2, and all the ink near it advances by a half.
+  zigzag = Deformation.of(wavy(vec2(0.5, 0.0), reach: 1e9, sway: 1, wavelength: 8))
+  (x, is_creased) = each((0.0, true), (1.0, false), (1.5, true), (1.75, false), (2.0, true))
+  expect zigzag.creases(vec2(x - 0.01, 0.0), vec2(x + 0.01, 0.0)) == is_creased
+}

@@ -140,8 +140,8 @@ fn Tracer.advance(self, short: Span) -> Span {
     // Describing a longer span afresh mustn't cut off a corner, or flatten a bend by more than
     // rounding does, since later actions could magnify the loss.
     length = (span.end - span.start).length()
-    could_bend = length * length > least * min(span.radius(), deformation.tightest_bend())
-    if length > least and (could_bend or deformation.creases(span.start, span.end)) { break }
+    is_bent = length * length > least * span.radius()
+    if length > least and (is_bent or deformation.distorts(span.start, span.end, least)) { break }
 
     span = Span {
       start: deformation.apply(span.start),

@@ -22,10 +22,12 @@ test "a span with no float between its ends is always moved on, wherever it is" 
 test "moving a span on changes its shape by no more than rounding does" (seed: u64) {
   var rng = random.new(seed)
   (center, reach) = (vec2(1.0, 0.0), F64(10).pow(-6.0 * rng.float()))
+  wave = Wave { shape: each(WaveShape.all), sway: reach / 100.0, wavelength: reach / 100.0 }
   deformation = Deformation.of<Int>(
     each(
       :drop(Drop { center, radius: reach, ink: 0 }),
       :comb(Comb { through: center, pull: vec2(0.0, reach), reach }),
+      :comb(Comb { through: center, pull: vec2(0.0, reach), reach, wave }),
       :swirl(Swirl { center, angle: 1000, reach }),
     )
   )

@@ -73,6 +73,13 @@ fn Weave.ripple(self, clearance: F64) -> (F64, F64) {
   (advance * min(width / @shear.reach, 1.0), min(advance * @slope(), width))
 }
 
+// Whether the ripple at this clearance is lost in rounding, so that the comb may as well be
+// straight.
+fn Weave.is_faint(self, clearance: F64, rounding: F64) -> Bool {
+  (forward, sideways) = @ripple(clearance)
+  forward + sideways <= rounding
+}
+
 // A ripple that's skipped counts as this many times its size, since it adds to the edge's own error
 // and to other strokes' ripples.
 const ripple_margin = 16.0
@@ -83,6 +90,18 @@ fn Weave.slope(self) -> F64 {
     :smooth => tau * @wave.sway / @wave.wavelength
     :zigzag => 4.0 * @wave.sway / @wave.wavelength
   }
+}
+
+// An error along the stroke changes the offset by the slope, and the advance that follows from that
+// is swung by the slope again. The finest tolerance's margin covers that second factor up to 256.
+fn Weave.steepness(self) -> F64 {
+  slope = @slope()
+  (1.0 + @length / @shear.reach) * (1.0 + slope + slope * slope / 256.0)
+}
+
+fn Weave.tightest_bend(self) -> F64 {
+  radian = @wave.wavelength / tau / (1.0 + @length / @shear.reach)
+  min(@shear.finest_detail, radian) / (1.0 + @slope())
 }
 
 // Whether samples are close enough together to show each tooth, and each wave that their ink starts
@@ -110,13 +129,13 @@ fn Weave.add_corners(self, samples: Samples, edit corners: List<Corner>) {
   for i in 0..sample_count { clearance = min(clearance, @clearance(samples.get(i))) }
   for corner in corners { clearance = min(clearance, @clearance(corner.point)) }
 
-  (forward, sideways) = @ripple(clearance)
-  if forward + sideways <= F64.epsilon() * samples.middle().length() {
+  if @is_faint(clearance, F64.epsilon() * samples.middle().length()) {
     @shear.add_corners(samples, edit corners)
   } else if @is_followed_by(samples) {
     @add_sharp_corners(samples, edit corners)
   } else {
     @shear.add_corners(samples, edit corners)
+    (forward, sideways) = @ripple(clearance)
     samples.add_to_each_side(edit corners, @forward * (forward * ripple_margin))
     samples.add_to_each_side(edit corners, @shear.sideways * (sideways * ripple_margin))
   }

@@ -1,10 +1,10 @@
 // The finest tolerance: what it is, that it's accepted, and that the outlines really meet it.
 
-import marbling { Action, Bath, Comb, Drop, Point, Swirl, point }
+import marbling { Action, Bath, Comb, Drop, Point, Swirl, Wave, WaveShape, point }
 import math { pi }
 import random
 import ./helpers { drop, stylus }
-import ./model { any_actions, any_stroke, between, from_polar }
+import ./model { any_actions, any_stroke, any_wave, between, from_polar, straight_or_waved }
 import ./rims { stray_point }
 
 // Returns the number that a refusal gives.
@@ -25,6 +25,13 @@ test "the finest tolerance is 1e-12 of an action's extent, times its steepness" 
   expect has_finest([:comb(comb)], extent: 50 + 10, steepness: 1 + 20)
   expect has_finest([:swirl(swirl)], extent: 13 + 2, steepness: 1 + 3 * (1 + 8))
   expect finest([]) == 0.0
+}
+
+test "a wave adds its sway to a comb's extent, and its slope to the steepness" {
+  (shape, slope) = each((WaveShape.smooth, 32.0 * pi), (WaveShape.zigzag, 64.0))
+  wavy = Comb { ..comb, wave: Wave { shape, sway: 8, wavelength: 0.5 } }
+  steepness = 21.0 * (1.0 + slope + slope * slope / 256.0)
+  expect has_finest([:comb(wavy)], extent: 50 + 10 + 8, steepness: steepness)
 }
 
 test "the furthest action and the steepest one count, wherever they are in the list" {
@@ -124,7 +131,20 @@ test "the finest tolerance is met where two strokes stretch a drop that's smalle
 test "the finest tolerance is met, whatever the strokes" (seed: u64) {
   var rng = random.new(seed)
   strokes = [any_stroke(edit rng), any_stroke(edit rng), any_stroke(edit rng)]
-  actions = moved_out([drop(0, 0, 1.5, 0)] + strokes, 0.03)
+  actions = moved_out([drop(0, 0, 1.5, 0)] + straight_or_waved(seed, strokes), 0.03)
+  expect stray_point(actions, finest(actions)) is none
+}
+
+// This was over 5 tolerances out, when the steepness left out the square of the slope.
+test "the finest tolerance is met, however steep a wave is" (seed: u64) {
+  var rng = random.new(seed)
+  slope = F64(10).pow(between(edit rng, 0, 6))
+
+  // These stretch a unit drop over about one wave.
+  wave = Wave { ..any_wave(edit rng), sway: slope * slope / 5.0, wavelength: slope }
+  pull = from_polar(point(0, 0), slope, between(edit rng, 0, 7))
+  steep = Comb { through: point(0, 0), pull, reach: slope, wave }
+  actions = moved_out([drop(0, 0, 1, 0), :comb(steep)], wave.sway / 100.0)
   expect stray_point(actions, finest(actions)) is none
 }
 

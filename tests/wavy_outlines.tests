@@ -135,3 +135,10 @@ test "waves are traced wherever they show, however far off or slight they are" (
   comb = Comb { through, pull: first_edge, reach, wave }
   expect is_first_edge_outlined([:comb(comb)])
 }
+
+test "a far-off wave spends no points between drops that land on each other's rims" {
+  wave = Wave { shape: each(WaveShape.all), sway: 1, wavelength: 0.001 }
+  far: Action<Int> = :comb(Comb { through: point(0, 100), pull: point(5, 0), reach: 1, wave })
+  actions = [drop(0, 0, 1, 0), far, drop(1, 0, 1, 1), far, drop(1, -1, 1, 2)]
+  expect Bath.of(actions).outlines(0.01, max_points: 500) succeeds
+}
