@@ -65,8 +65,13 @@ pub fn Deformation.undo(self, point: Point) -> Point? {
 }
 
 // Whether samples along a curve are so far apart that this could bend the curve between two of
-// them, and barely move either. A fine tooth, a small drop or a tight spiral can do that.
-pub inline fn Deformation.could_slip_between(self, samples: Samples) -> Bool {
+// them, and barely move either. A fine tooth, a small drop or a tight spiral can do that. A caller
+// that has no weaves can leave their code out, here and in `add_corners`.
+pub inline fn Deformation.could_slip_between(
+  self,
+  samples: Samples,
+  has_weaves: Bool = true,
+) -> Bool {
   middle = samples.middle()
   match self {
     :spread(spread) => {
@@ -74,7 +79,7 @@ pub inline fn Deformation.could_slip_between(self, samples: Samples) -> Bool {
       samples.any(sample => (sample - middle).length_squared() > limit)
     }
     :shear(shear) => shear.could_slip_between(samples)
-    :weave(weave) => weave.could_slip_between(samples)
+    :weave(weave) => has_weaves and weave.could_slip_between(samples)
     :twist(swirl) => {
       distance = (middle - swirl.center).length()
       limit = max(swirl.reach, (distance - swirl.radius).abs() / 2.0)
@@ -99,11 +104,16 @@ inline fn strays_radially(samples: Samples, center: Point, limit: F64) -> Bool {
 
 // A stroke leaves a sharp corner wherever a tooth or the stylus crosses a curve. Its tip can be
 // much further from an edge than the samples beside it are, so it has to be measured too.
-pub inline fn Deformation.add_corners(self, samples: Samples, edit corners: List<Corner>) {
+pub inline fn Deformation.add_corners(
+  self,
+  samples: Samples,
+  edit corners: List<Corner>,
+  has_weaves: Bool,
+) {
   match self {
     :spread(_) => {}
     :shear(shear) => shear.add_corners(samples, edit corners)
-    :weave(weave) => weave.add_corners(samples, edit corners)
+    :weave(weave) => if has_weaves { weave.add_corners(samples, edit corners) }
     :twist(swirl) => samples.add_corners(
       edit corners,
       (start, end) => crossing(swirl, start, end),

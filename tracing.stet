@@ -10,12 +10,14 @@ pub type Tracer {
   deformations: [Deformation],
   tolerance: F64,
   grain: F64,  // The pattern's extent times `grain_per_extent`.
+  has_weaves: Bool,
 }
 
 pub fn Tracer.new(deformations: [Deformation], tolerance: F64) -> Tracer {
   claim identical(result.deformations, deformations) and identical(result.tolerance, tolerance)
 
-  Tracer { deformations, tolerance, grain: grain_of(deformations) }
+  has_weaves = deformations.any(deformation => deformation is :weave(_))
+  Tracer { deformations, tolerance, grain: grain_of(deformations), has_weaves }
 }
 
 // Returns the least tolerance that rounding allows, with a margin for strokes that magnify one
@@ -156,7 +158,26 @@ fn Tracer.advance(self, short: Span) -> Span {
 
 // Returns where a span's samples and corners are after the last action, or none if the samples are
 // too far apart to show what happened to it.
-simd fn Tracer.carry(self, span: Span) -> Curve? {
+fn Tracer.carry(self, span: Span) -> Curve? {
+  require span.stage <= @deformations.size
+
+  if @has_weaves { @carry_with_weaves(span) } else { @carry_without_weaves(span) }
+}
+
+// The loop is compiled twice, since just having a weave's code in it makes drops a sixth slower.
+simd fn Tracer.carry_without_weaves(self, span: Span) -> Curve? {
+  require span.stage <= @deformations.size
+
+  @carry_through(span, has_weaves: false)
+}
+
+simd fn Tracer.carry_with_weaves(self, span: Span) -> Curve? {
+  require span.stage <= @deformations.size
+
+  @carry_through(span, has_weaves: true)
+}
+
+inline fn Tracer.carry_through(self, span: Span, has_weaves: Bool) -> Curve? {
   require span.stage <= @deformations.size
 
   claim if result is some(curve) {
@@ -174,8 +195,8 @@ simd fn Tracer.carry(self, span: Span) -> Curve? {
       )
     }
 
-    if deformation.could_slip_between(samples) { return none }
-    deformation.add_corners(samples, edit corners)
+    if deformation.could_slip_between(samples, has_weaves) { return none }
+    deformation.add_corners(samples, edit corners, has_weaves)
     deformation.apply_to_each(edit samples)
     for edit corner in corners { corner.point = deformation.apply(corner.point) }
   }
