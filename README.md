@@ -36,10 +36,60 @@ The bath has no edges, and lengths are in whatever unit you choose.
 | Action | What it does |
 |-|-|
 | `Drop { center, radius, ink }` | Opens a disc of ink. What was at distance d from the center moves out to √(d² + radius²). |
-| `Comb { through, pull, reach, teeth = 1, spacing }` | Draws a row of teeth, centered on `through`, across the bath. Ink under a tooth moves by `pull`. At distance d outside the comb it moves by `pull` × e^(−d / reach), and between two teeth their pulls blend. |
+| `Comb { through, pull, reach, teeth = 1, spacing, wave = none }` | Draws a row of teeth, centered on `through`, across the bath. Ink under a tooth moves by `pull`. At distance d outside the comb it moves by `pull` × e^(−d / reach), and between two teeth their pulls blend. |
 | `Swirl { center, angle, reach, radius = 0 }` | Draws a stylus around a circle. At distance d from the circle, ink turns by `angle` × e^(−d / reach) radians, from the x axis toward y. |
 
 A Comb's or a Swirl's `reversed()` is the stroke that undoes it.
+
+## Waves
+Give a comb a `Wave { shape, sway, wavelength, phase = 0 }`, and it swings from side to side as it's
+drawn, without turning. At a distance d from `through` in the direction of the pull, a `:smooth` wave
+has swung it by `sway` × sin(2π × d / `wavelength` + `phase`). A positive swing is a quarter turn
+from the pull, from the x axis toward y. A `:zigzag` joins the same crests with straight lines.
+
+A point's offset is its sideways position, less the swing there. Ink advances as far as the straight
+comb would move it at that offset, and keeps its offset, so it swings with the teeth. To run back
+along the same paths, use `reversed()`, since the phase has to be negated as well as the pull.
+
+### Serpentine and bouquet
+Both start from nonpareil: drops that are raked into bands, and then feathered with a fine comb.
+
+```stet
+import local/marbling { Action, Bath, Comb, Drop, Wave, point }
+import math { pi }
+
+fn main() {
+  var nonpareil = List<Action<Text>>()
+  for i in 0..24 {
+    center = point(F64(i % 6), F64(i / 6)) * 180.0
+    nonpareil.push(:drop(Drop { center, radius: 85, ink: "navy" }))
+    nonpareil.push(:drop(Drop { center, radius: 50, ink: "gold" }))
+  }
+
+  rake = Comb { through: point(0, 300), pull: point(260, 0), reach: 40, teeth: 9, spacing: 160 }
+  fine = Comb { through: point(450, 0), pull: point(0, 55), reach: 9, teeth: 41, spacing: 45 }
+  nonpareil += [:comb(rake), :comb(Comb { ..rake.reversed(), through: point(0, 380) }), :comb(fine)]
+
+  // Serpentine: one wavy stroke along the fine comb's columns. A long reach makes them all snake.
+  snaking = Wave { shape: :smooth, sway: 30, wavelength: 300 }
+  snake = Comb { ..fine, pull: point(0, 120), reach: 120, teeth: 15, spacing: 90, wave: snaking }
+  serpentine = Bath.of(nonpareil + [:comb(snake)])
+
+  // Bouquet: two strokes that sway by a quarter of their spacing. The second has its teeth midway
+  // between the first's, and the opposite phase.
+  wave = Wave { shape: :smooth, sway: 45, wavelength: 300 }
+  first = Comb { ..fine, pull: point(0, 110), reach: 20, teeth: 9, spacing: 180, wave }
+  second = Comb { ..first, through: first.through + point(90, 0), wave: Wave { ..wave, phase: pi } }
+  bouquet = Bath.of(nonpareil + [:comb(first), :comb(second)])
+
+  for bath in [serpentine, bouquet] { Console.print("{bath.outlines(0.25).size} outlines") }
+}
+```
+
+The demo draws either one, in either form:
+
+    tmp/demo svg serpentine > tmp/serpentine.svg
+    tmp/demo ppm bouquet > tmp/bouquet.ppm
 
 ## Calls
 | Call | What it does |

@@ -1,9 +1,10 @@
 // Marbles a sheet, and writes it to standard output. "svg" paints the outlines, and "ppm" asks for
-// the ink at each pixel. Both give the same picture.
+// the ink at each pixel. Both give the same picture. A second argument can name a recipe.
 
 import io
-import marbling { Action, Bath, Comb, Drop, Swirl, point }
+import marbling { Action, Bath, Comb, Drop, Swirl, Wave, point }
 import markup
+import math { pi }
 import random
 
 // The sheet is measured in pixels, with y running down.
@@ -18,7 +19,7 @@ const teal = Color { red: 52, green: 127, blue: 133 }
 const gold = Color { red: 224, green: 169, blue: 72 }
 const madder = Color { red: 166, green: 52, blue: 48 }
 
-fn pattern() -> List<Action<Color>> {
+fn nonpareil() -> List<Action<Color>> {
   var actions = List<Action<Color>>(), rng = random.new(1)
 
   // Each color is sprinkled over the last, in smaller drops.
@@ -35,7 +36,7 @@ fn pattern() -> List<Action<Color>> {
   actions.push(:comb(rake))
   actions.push(:comb(Comb { ..rake.reversed(), through: point(0, 380) }))
 
-  // A fine comb feathers the bands, and two curls finish the sheet.
+  // A fine comb feathers the bands.
   actions.push(:comb(Comb {
     through: point(450, 0),
     pull: point(0, 55),
@@ -44,10 +45,37 @@ fn pattern() -> List<Action<Color>> {
     spacing: 45,
   }))
 
-  curl = Swirl { center: point(260, 230), angle: 7, reach: 55 }
-  actions.push(:swirl(curl))
-  actions.push(:swirl(Swirl { ..curl.reversed(), center: point(660, 390) }))
   actions
+}
+
+fn curls() -> List<Action<Color>> {
+  curl = Swirl { center: point(260, 230), angle: 7, reach: 55 }
+  [:swirl(curl), :swirl(Swirl { ..curl.reversed(), center: point(660, 390) })]
+}
+
+// The teeth are closer than their reach, so they carry all the ink along, and its columns snake.
+fn serpentine() -> List<Action<Color>> {
+  wave = Wave { shape: :smooth, sway: 30, wavelength: 300 }
+  [
+    :comb(Comb {
+      through: point(450, 0),
+      pull: point(0, 120),
+      reach: 120,
+      teeth: 15,
+      spacing: 90,
+      wave,
+    }),
+  ]
+}
+
+// The second stroke's teeth run midway between the first's and swing the other way, so their paths
+// touch and part. Each gap between them gathers a fan.
+fn bouquet() -> List<Action<Color>> {
+  spacing = 180.0
+  wave = Wave { shape: :smooth, sway: spacing / 4.0, wavelength: 300 }
+  first = Comb { through: point(450, 0), pull: point(0, 110), reach: 20, teeth: 9, spacing, wave }
+  through = first.through + point(spacing / 2.0, 0)
+  [:comb(first), :comb(Comb { ..first, through, wave: Wave { ..wave, phase: pi } })]
 }
 
 fn Color.css(self) -> Text { "#{@red.hex(2)}{@green.hex(2)}{@blue.hex(2)}" }
@@ -77,15 +105,25 @@ fn ppm(bath: Bath<Color>) -> List<u8> {
   bytes
 }
 
+fn usage() -> u8 {
+  Log.line("give svg or ppm, and then serpentine or bouquet if you want one of those")
+  2
+}
+
 fn main() -> u8 {
-  bath = Bath.of(pattern())
-  match Env.args() {
-    ["svg"] => Console.print(svg(bath).text())
-    ["ppm"] => io.write_stdout(ppm(bath))
-    else => {
-      Log.line("give one argument, which is svg or ppm")
-      return 2
-    }
+  args = Env.args()
+  finish = match args {
+    [_] => curls()
+    [_, "serpentine"] => serpentine()
+    [_, "bouquet"] => bouquet()
+    else => return usage()
+  }
+
+  bath = Bath.of(nonpareil() + finish)
+  match args {
+    ["svg", ..] => Console.print(svg(bath).text())
+    ["ppm", ..] => io.write_stdout(ppm(bath))
+    else => return usage()
   }
 
   0

@@ -13,4 +13,14 @@ test "the PPM has a pixel for each point, and paper where the bath is bare" {
   expect (try pixels)[..6] == [24, 49, 83, 244, 234, 213]
 }
 
-test "the demo's pattern is one that a bath accepts" { expect Bath.of(pattern()) succeeds }
+test "each of the demo's patterns is one that a bath accepts" {
+  expect Bath.of(nonpareil() + each(curls(), serpentine(), bouquet())) succeeds
+}
+
+test "a bouquet's two strokes carry neighboring teeth's ink to where their paths touch" {
+  [:comb(first), :comb(second)] = bouquet() else panic("a bouquet is two strokes")
+  for (comb, x) in [(first, 450.0), (second, 360.0)] {
+    quarter_wave = Bath<Color>.of([:comb(Comb { ..comb, pull: point(0, 75) })])
+    expect (quarter_wave.carry(point(x, 0)) - point(405, 75)).length() < 1e-9
+  }
+}
