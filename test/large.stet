@@ -1,6 +1,6 @@
-// Traces a pattern of 400,000 points, and one that uses up the default budget of a million.
+// Traces a pattern of 400,000 points, and some that use up the default budget of a million.
 
-import marbling { Action, Bath, Comb, Drop, OutlineError, Swirl, point }
+import marbling { Action, Bath, Comb, Drop, OutlineError, Swirl, Wave, WaveShape, point }
 import random
 
 fn sprinkled(count: Size) -> List<Action<Int>> {
@@ -33,6 +33,19 @@ fn run_out_of_points() {
     }))
   }
 
+  expect_to_run_out(actions)
+}
+
+// Each side of this drop is crossed by some sixty million waves.
+fn run_out_on_waves(shape: WaveShape) {
+  wave = Wave { shape, sway: 1, wavelength: 1 }
+  expect_to_run_out([
+    :drop(Drop { center: point(0, 0), radius: 3e7, ink: 0 }),
+    :comb(Comb { through: point(0, 0), pull: point(0.5, 0), reach: 1e8, wave }),
+  ])
+}
+
+fn expect_to_run_out(actions: [Action<Int>]) {
   _ = Bath.of(actions).outlines(0.1) catch e {
     if e is not OutlineError.out_of_points(0) { fail e }
     return
@@ -44,4 +57,5 @@ fn run_out_of_points() {
 fn main() {
   trace_many_drops()
   run_out_of_points()
+  for shape in WaveShape.all { run_out_on_waves(shape) }
 }
