@@ -1,6 +1,7 @@
 // Laws about several calls. This file is only here for its proofs, and users can't import it.
 
-import ./marbling { Action, Bath }
+import ./deformations { Deformation }
+import ./marbling { Action, Bath, Comb }
 
 // Adding a comb or a swirl anywhere in the list leaves the outlines' number and order as they were.
 pub proof fn a_stroke_keeps_the_outlines(
@@ -18,6 +19,22 @@ pub proof fn a_stroke_keeps_the_outlines(
       and inks_of(combed, tolerance, max_points) is some(after) {
     after == before
   }
+}
+
+// A bath accepts a comb's reverse just when it accepts the comb, whatever its wave.
+pub proof fn a_comb_can_be_reversed(comb: Comb) {
+  claim (Action<Int>.comb(comb.reversed()).bad_field() is none)
+    == (Action<Int>.comb(comb).bad_field() is none)
+}
+
+// A bath works only from the deformations, so such a comb gives exactly the straight one's answers.
+pub proof fn no_sway_is_no_wave(comb: Comb) {
+  require comb.wave is some(wave) and wave.sway == 0.0
+
+  claim identical(
+    Deformation.of<Int>(:comb(comb)),
+    Deformation.of<Int>(:comb(Comb { ..comb, wave: none })),
+  )
 }
 
 // If some budget is enough, another is too just when it covers the points that were returned.
