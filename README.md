@@ -101,27 +101,35 @@ The demo draws either one, in either form:
 | `carry(point, first = 0)` | Returns where a point ends up after the actions from index `first` on. It panics if `first` is more than the number of actions. |
 
 An edge's error is measured after the last action, at six places along it, at each corner that a
-tooth or a stylus left between them, and where it may just graze one's path. The edge is split if
-any is over the tolerance, or if a tooth, a drop or a turn of a spiral could have slipped between
-them. Between those places the error can be a little more: the tests allow 1.2 times the tolerance.
-Outlines that lie closer together than that may cross. Steep strokes that are piled on one spot can
-magnify rounding by much more, as NOTES.md warns.
+tooth, a stylus or a zigzag's turn left between them, and where it may just graze one. The edge is
+split if any is over the tolerance, or if a tooth, a drop or a turn of a spiral could have slipped
+between them. It only spans whole waves if their ripple ends up far below the tolerance. Between
+those places the error can be a little more: the tests allow 1.2 times the tolerance. Outlines that
+lie closer together than that may cross. Steep strokes that are piled on one spot can magnify
+rounding by much more, as NOTES.md warns. It also gives the finest tolerance, which a steep wave
+raises.
 
 `ink_at` takes time in proportion to the number of actions, and `outlines` to that times the number
 of points and corners. The demo has 125 actions, and takes about a second for its 120,000 points or
 its 540,000 pixels. Each stroke that crosses an outline leaves corners, so their time grows with the
 square of such strokes: 1,000 across one drop take 0.1 s, and 8,000 take 6 s.
 
+A point's cost doesn't depend on the number of waves. Tracing is slower with them: 1,000 wavy strokes
+across one drop take up to 1 s. Faint waves that are shorter than an edge cost most, since each such
+stroke's ripple is measured at 32 places: 1,000 of those take 50 s.
+
 ## What's proved
 For any actions, with Int or the demo's colors as the ink:
 - `Bath.of` accepts the actions exactly when all their numbers are within the limits in NOTES.md.
   Otherwise it names the first bad action, and a field of it that's out of range.
-- `ink_at` always answers. It gives the ink of the first drop whose disc holds the point as the
+- A comb's reverse is accepted just when the comb is, and a comb with a sway of 0 is worked out as
+  the very same stroke as one with no wave (proved.stet).
+ It gives the ink of the first drop whose disc holds the point as the
   actions are undone from last to first, and the bare bath only if there's no such drop. `origin`
   gives that drop and that point.
 - When `outlines` succeeds, there's exactly one outline for each drop, with its ink, in the order
-  they were dropped, and each has at least four points. So adding a comb or a swirl never changes
-  their number or order (proved.stet), though it can use up the budget.
+  they were dropped, and each has at least four points. So adding a swirl or a comb, wavy or not,
+  never changes their number or order (proved.stet), though it can use up the budget.
 - No edge has a measured error above the tolerance. Each edge, including the one that closes an
   outline, joins the ends of one piece of a curve, and is within the tolerance of six evenly spaced
   points of that piece and of the corners that were found in it.
@@ -135,11 +143,14 @@ The proofs take the geometry as given. It's tested with worked examples, hard ca
 patterns against a plain version (tests/model.tests).
 - Where one action takes a point, however far off it is, that undoing it puts the point back, and
   that nothing overflows within the limits.
+- That a wavy comb's reverse puts the ink back, and that ink under a tooth stays on its path.
+- That every wave which shows is traced, and that a far-off stroke spends no points on its waves.
 - That the pieces which are measured lie on the drop's true edge, that their corners are found, and
   that nothing slips between the samples. So the proofs say nothing of how many points an outline
   needs, or of the error between the measured places.
 - That the true edge stays within 1.2 tolerances of the outline, even at the finest tolerance.
   That's no strict bound. The worst of half a million random patterns was 1.09, and of as many with
-  strokes that nearly cancel, 1.38. Rounding can add more, as NOTES.md says.
+  strokes that nearly cancel, 1.38. With waves, it was 1.04 in 50,000, and 1.12 in 30,000 that
+  nearly cancel. Rounding can add more, as NOTES.md says.
 - That painting the outlines gives `ink_at`'s picture.
 - That the finest tolerance is the number that NOTES.md describes.
