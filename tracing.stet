@@ -161,6 +161,12 @@ fn Tracer.advance(self, short: Span) -> Span {
 fn Tracer.carry(self, span: Span) -> Curve? {
   require span.stage <= @deformations.size
 
+  claim if result is some(curve) {
+    every i in 0..sample_count {
+      identical(curve.samples.get(i), carried(@deformations, span.stage, span.samples().get(i)))
+    }
+  }
+
   if @has_weaves { @carry_with_weaves(span) } else { @carry_without_weaves(span) }
 }
 
