@@ -51,6 +51,6 @@
 - Every turn of a spiral and every tooth that crosses an outline is traced, however coarse the
   tolerance, so a swirl of very many turns or a comb of very many teeth can use up the budget.
 - Every wave that could show in an outline is traced, even if only a later action makes it show.
-  Waves that stay far below the tolerance aren't, unless their teeth weave in and out of the outline.
+  Waves that stay far below the tolerance aren't, unless their teeth weave across the outline.
 - An outline's points run from the x axis toward y, and its first point isn't repeated at the end.
 - Indexes, in failures and in `origin`, count all the actions from 0, and not just the drops.

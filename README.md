@@ -124,7 +124,7 @@ For any actions, with Int or the demo's colors as the ink:
   Otherwise it names the first bad action, and a field of it that's out of range.
 - A comb's reverse is accepted just when the comb is, and a comb with a sway of 0 is worked out as
   the very same stroke as one with no wave (proved.stet).
- It gives the ink of the first drop whose disc holds the point as the
+- `ink_at` always answers. It gives the ink of the first drop whose disc holds the point as the
   actions are undone from last to first, and the bare bath only if there's no such drop. `origin`
   gives that drop and that point.
 - When `outlines` succeeds, there's exactly one outline for each drop, with its ink, in the order
@@ -144,7 +144,7 @@ patterns against a plain version (tests/model.tests).
 - Where one action takes a point, however far off it is, that undoing it puts the point back, and
   that nothing overflows within the limits.
 - That a wavy comb's reverse puts the ink back, and that ink under a tooth stays on its path.
-- That every wave which shows is traced, and that a far-off stroke spends no points on its waves.
+- That every wave which shows is traced, and that a far-off stroke's waves don't use the budget.
 - That the pieces which are measured lie on the drop's true edge, that their corners are found, and
   that nothing slips between the samples. So the proofs say nothing of how many points an outline
   needs, or of the error between the measured places.
