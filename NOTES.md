@@ -1,28 +1,35 @@
 # Notes
 
 ## Open questions about the spec
-- **May a drop's bad radius share a swirl's new message?** Both are refused as `:radius`, so both
-  now end in "or 0 for a swirl". Telling them apart would take a new field in `BadAction` or another
-  `Field` for a swirl, and either would break programs that handle the failure today.
-- **Must a program that lists all of a type's parts keep building unedited?** It can't. A `match` on
-  every `Field` with no `else` needs the wave's three, and a pattern that takes a `Comb` apart with
-  no `..` needs `wave`. A new kind of action would have broken every `match` on an action instead.
+- **Is a shape that the sheet cuts into several pieces still one outline?** It is, since rule 2 gives
+  each drop exactly one. Its pieces are joined by lines that run along the border and back. They
+  enclose nothing, so a fill doesn't show them, but a pen or a cutter would follow them.
 
 ## Rules that must always hold
 1. Every point shows exactly one of the inks that I supplied, or the bare bath.
 2. I get one outline for each drop, in the order that I dropped them, however I comb, wave the
-   comb or swirl.
+   comb or swirl, and whatever sheet I name.
 3. Undoing an action puts the ink back where it was, apart from rounding. So does following a
    stroke with its reverse, whatever its wave.
 4. No edge of an outline has a measured error above my tolerance.
 5. I never get more points than my budget, and I'm told if it wasn't enough.
 6. Painting the outlines in order gives the same picture as asking for each point's ink, except
-   close to an edge.
+   close to an edge, or off the sheet if I named one.
 7. Ink that's under a tooth stays on that tooth's path.
+8. No point that I get for a sheet lies off it, not even by rounding.
+9. If I name no sheet, nothing is cut or refused on account of one.
 
 ## Other rules
 - When the budget runs out, `outlines` fails and returns nothing, since a coarse outline would be
   mistaken for a good one.
+- With a sheet, the budget has to cover the outlines both before and after they're cut, since a cut
+  can add points. The failure names the first drop at which either total is too large.
+- A drop that misses the sheet keeps its place in the list, as an outline with no points. One that
+  only touches the border keeps the points that touch, so an outline can have just one or two.
+- It's the traced polygon that's cut, so ink that reaches onto the sheet by less than the tolerance
+  may give no points. An edge along the border has no measured error.
+- A sheet's corners have the limits of coordinates. Its width and height needn't be lengths, and can
+  be anything above 0.
 - A stroke fades exponentially, by the formulas in README.md.
 - The tolerance bounds the error at the measured places, and not along the whole edge.
 - `outlines` doesn't fail when strokes magnify rounding beyond the tolerance. The finest tolerance
@@ -54,3 +61,6 @@
   Waves that stay far below the tolerance aren't, unless their teeth weave across the outline.
 - An outline's points run from the x axis toward y, and its first point isn't repeated at the end.
 - Indexes, in failures and in `origin`, count all the actions from 0, and not just the drops.
+- A drop's bad radius and a swirl's are both refused as `:radius`, with the same message.
+- A new version may add a case or a field to a type, so a program that lists all of a type's parts
+  may have to add it. Other programs keep working unedited.
