@@ -100,7 +100,7 @@ pub fn Action.bad_field(self) -> Field? {
   none
 }
 
-fn is_position(point: Point) -> Bool { point.x.abs() <= longest and point.y.abs() <= longest }
+pub fn is_position(point: Point) -> Bool { point.x.abs() <= longest and point.y.abs() <= longest }
 
 fn is_length(length: F64) -> Bool { shortest <= length <= longest }
 

@@ -8,6 +8,7 @@ must only panic explicitly
 import vectors { vec2 }
 import ./actions
 import ./deformations { Deformation, carried }
+import ./sheets
 import ./tracing { Tracer }
 
 pub type Point = actions.Point
@@ -18,6 +19,7 @@ pub type Wave = actions.Wave
 pub type WaveShape = actions.WaveShape
 pub type Swirl = actions.Swirl
 pub type Field = actions.Field
+pub type Sheet = sheets.Sheet
 
 pub fn point(x: F64, y: F64) -> Point { vec2(x, y) }
 
@@ -132,6 +134,7 @@ pub data Outline<Ink> { ink: Ink, points: List<Point> }
 pub type OutlineError =
   | out_of_points(Size)      // The budget ran out on the drop at this index of the list of actions.
   | tolerance_too_fine(F64)  // This is the least that rounding allows for these actions.
+  | bad_sheet
 
 OutlineError is Shown {
   fn text(self) -> Text {
@@ -139,17 +142,20 @@ OutlineError is Shown {
       :out_of_points(index) =>
         "ran out of points on action {index}'s outline: raise max_points or the tolerance"
       :tolerance_too_fine(finest) => "the tolerance has to be at least {finest} for these actions"
+      :bad_sheet =>
+        "a sheet needs corners with coordinates from -1e50 to 1e50, and a width and height above 0"
     }
   }
 }
 
 // Returns an outline for each drop, oldest first, which is the order to paint them in. An edge is
 // split until its measured error is within `tolerance`. `max_points` is for all the outlines
-// together.
+// together. With a `sheet`, each is cut down to the part that's on it, which may have no points.
 pub fn Bath.outlines<Ink: Copy>(
   self,
   tolerance: F64,
   max_points: Size = 1_000_000,
+  sheet: Sheet? = none,
 ) -> List<Outline<Ink>> fails OutlineError {
   claim never panics
   claim terminates
@@ -182,14 +188,24 @@ pub fn Bath.outlines<Ink: Copy>(
       and @points_needed(index, tolerance) <= max_points < @points_needed(index + 1, tolerance)
   }
 
+  if sheet is some(paper) and not paper.is_usable() { fail :bad_sheet }
+
   finest = tracing.finest_tolerance(@deformations)
   if not (tolerance >= finest) { fail :tolerance_too_fine(finest) }
 
   tracer = Tracer(@deformations, tolerance)
-  var outlines = List<Outline<Ink>>(), room = max_points
+  var outlines = List<Outline<Ink>>()
+
+  // A cut can add points as well as remove them, so they're counted both before and after it.
+  var room_to_trace = max_points, room = max_points
   for index, action in @actions {
     :drop(drop) = action else continue
-    points = tracer.trace(index, drop.center, drop.radius, room) else fail :out_of_points(index)
+    whole =
+      tracer.trace(index, drop.center, drop.radius, room_to_trace) else fail :out_of_points(index)
+
+    room_to_trace -= whole.size
+    points = if sheet is some(paper) { paper.trim(whole) } else { whole }
+    if points.size > room { fail :out_of_points(index) }
     room -= points.size
     outlines.push(Outline { ink: drop.ink, points })
   }
