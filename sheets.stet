@@ -18,13 +18,13 @@ pub fn Sheet.is_usable(self) -> Bool {
 pub fn Sheet.trim(self, take polygon: List<Point>) -> List<Point> {
   if polygon.all(at => Side.all.all(side => @is_inside(side, at))) { return polygon }
 
+  // A corner that's one of the polygon's own points is never a stray.
+  corners = [@least, vec2(@greatest.x, @least.y), @greatest, vec2(@least.x, @greatest.y)]
+  added_corners = corners.filter(corner => not polygon.has(corner))
+
   var points = polygon
   for side in Side.all { points = @cut(side, points) }
-
-  // A point that was already on the border is also found as a crossing.
-  points.dedup()
-  if points.size > 1 and points.last() == points.first() { _ = points.pop() }
-  points
+  without_strays(points, added_corners)
 }
 
 type Side = least_x | greatest_x | least_y | greatest_y
@@ -73,3 +73,35 @@ fn at_x(x: F64, start: Point, end: Point) -> Point {
 }
 
 fn transposed(at: Point) -> Point { vec2(at.y, at.x) }
+
+// Cutting flattens what's off the sheet onto its border. So where a polygon curled around the
+// outside, it now runs out to a corner and back, perhaps by way of others. This takes those corners
+// out, and any point that's repeated, as one is if it was on the border already.
+fn without_strays(polygon: [Point], corners: [Point]) -> List<Point> {
+  var kept = List<Point>()
+  for next in polygon {
+    while kept is [.., before, last] and is_stray(before, last, next, corners) { _ = kept.pop() }
+    if kept.last() != next { kept.push(next) }
+  }
+
+  // Any that remain are where the last point joins the first.
+  var start = 0, end = kept.size
+  while start < end {
+    ring = kept[start..end]
+    (first, last) = (ring[0], ring[ring.size - 1])
+    if ring.size > 1 and (last == first or is_stray(ring[ring.size - 2], last, first, corners)) {
+      end -= 1
+    } else if is_stray(last, first, ring[1 % ring.size], corners) {
+      start += 1
+    } else {
+      break
+    }
+  }
+
+  copy kept[start..end]
+}
+
+// Whether a polygon reaches one of these corners along a side, and leaves along the same side.
+fn is_stray(before: Point, at: Point, after: Point, corners: [Point]) -> Bool {
+  corners.has(at) and (before.x == at.x == after.x or before.y == at.y == after.y)
+}

@@ -1,8 +1,9 @@
 // Outlines that are trimmed to a sheet of paper.
 
-import marbling { Action, Bath, Comb, OutlineError, Point, Sheet, point }
+import marbling { Action, Bath, Comb, OutlineError, Point, Sheet, Swirl, point }
+import math { pi }
 import ./helpers { drop }
-import ./polygons { area, distance_to_edge, point_count }
+import ./polygons { area, distance_to_edge, perimeter, point_count }
 
 const navy = 0
 const gold = 1
@@ -74,6 +75,32 @@ test "a drop that misses the sheet keeps its place, with no points" {
   outlines = bath.outlines(0.01, sheet: sheet_of(-20, -20, 20, 20))
   expect outlines.map(outline => (outline.ink, outline.points.is_empty()))
     == [(5, true), (navy, false), (7, true)]
+}
+
+// Draws a drop out into a tail that winds around the origin, between 9 and 11 away from it.
+fn coil(turns: F64) -> List<Action<Int>> {
+  swirl = Swirl { center: point(0, 0), radius: 10, angle: 2.0 * pi * turns, reach: 0.3 }
+  [drop(10, 0, 1, navy), :swirl(swirl)]
+}
+
+test "a shape that curls around the sheet without touching it has no points" {
+  turns = each(0.3, 0.6, 0.9, 1.5, 7.2) * each(1.0, -1.0)
+  expect shapes(coil(turns), sheet_of(-5, -5, 5, 5))[0].is_empty()
+}
+
+test "what's cut off leaves no trace along the border, wherever it went" {
+  turns = each(0.3, 0.6, 0.9) * each(1.0, -1.0)
+  shape = shapes(coil(turns), sheet_of(-5, -3, 9.2, 3))[0]
+  expect area(shape) > 0.0
+  expect shape.all(at => at.x > 8.4)
+}
+
+test "a shape that's cut into pieces is one outline, joined along the border" {
+  teeth = Comb { through: point(0, 0), pull: point(15, 0), reach: 0.5, teeth: 2, spacing: 10 }
+  tips = shapes([disc, :comb(teeth)], sheet_of(15, -20, 30, 20))[0]
+  upper = shapes([disc, :comb(teeth)], sheet_of(15, 0, 30, 20))[0]
+  expect tips.count(at => at.x == 15.0) == 4
+  expect area(tips).is_near(2.0 * area(upper), 0.01 * perimeter(upper))
 }
 
 test "a shape that only touches the border keeps the point that touches" {
