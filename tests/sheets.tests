@@ -2,8 +2,10 @@
 
 import marbling { Action, Bath, Comb, OutlineError, Point, Sheet, Swirl, point }
 import math { pi }
-import ./helpers { drop }
-import ./polygons { area, distance_to_edge, perimeter, point_count }
+import random
+import ./helpers { drop, leeway }
+import ./model { any_actions, any_point, between, straight_or_waved }
+import ./polygons { area, distance_to_edge, painted_ink, perimeter, point_count }
 
 const navy = 0
 const gold = 1
@@ -159,4 +161,20 @@ test "the budget still limits tracing, even of drops that miss the sheet" {
   (needed, sheet) = (point_count(bath.outlines(0.01)), sheet_of(50, 50, 60, 60))
   expect point_count(bath.outlines(0.01, needed, sheet)) == 0
   expect bath.outlines(0.01, needed - 1, sheet) fails :out_of_points(1)
+}
+
+test "the trimmed outlines of any pattern paint its picture on the sheet" (seed: u64) {
+  var rng = random.new(seed)
+  bath = Bath.of(straight_or_waved(seed, any_actions(edit rng)))
+  least = any_point(edit rng) - point(1, 1)
+  greatest = least + any_point(edit rng).abs() + point(1, 1)
+  whole = bath.outlines(0.01)
+  trimmed = bath.outlines(0.01, sheet: Sheet { least, greatest })
+  expect trimmed.map(outline => outline.ink) == whole.map(outline => outline.ink)
+  expect trimmed.all(outline => outline.points.all(at => at.max(least).min(greatest) == at))
+  for _ in 0..100 {
+    at = point(between(edit rng, least.x, greatest.x), between(edit rng, least.y, greatest.y))
+    expect painted_ink(trimmed, at) == bath.ink_at(at)
+      or whole.any(outline => distance_to_edge(outline.points, at) <= leeway * 0.01)
+  }
 }
