@@ -91,12 +91,38 @@ The demo draws either one, in either form:
     tmp/demo svg serpentine > tmp/serpentine.svg
     tmp/demo ppm bouquet > tmp/bouquet.ppm
 
+## Your sheet of paper
+The bath is endless. To trim the outlines to your paper, name a `Sheet` by its least corner and its
+greatest:
+
+```stet
+import local/marbling { Bath, Drop, Sheet, point }
+
+fn main() {
+  bath = Bath<Text>.of([
+    :drop(Drop { center: point(0, 100), radius: 40, ink: "navy" }),    // Half of this is cut off.
+    :drop(Drop { center: point(400, 100), radius: 30, ink: "gold" }),  // This misses the sheet.
+  ])
+
+  a4 = Sheet { least: point(0, 0), greatest: point(210, 297) }
+  for outline in bath.outlines(tolerance: 0.1, sheet: a4) {
+    Console.print("{outline.ink}: {outline.points.size} points")  // Gold has 0.
+  }
+}
+```
+
+Each shape is cut down to the part that's on the sheet, border included, and runs straight along the
+border where it was cut. There's still one outline for each drop: it has no points if it misses the
+sheet, and if it's cut into pieces, they're joined by lines along the border that enclose nothing.
+A sheet moves no ink, and the whole of each drop is still traced, so `max_points` has to cover the
+outlines both before and after they're cut. The demo's SVG is trimmed to its page.
+
 ## Calls
 | Call | What it does |
 |-|-|
 | `Bath.of(actions)` | Makes a bath. It fails with a `BadAction` that names the action and field if a number can't be used, such as a NaN or a drop's radius of 0. |
 | `ink_at(point)` | Returns the ink there, or none for the bare bath. It undoes the actions from last to first. |
-| `outlines(tolerance, max_points = 1_000_000)` | Returns a polygon for each drop, oldest first, with a copy of its ink. It fails with `:out_of_points` if they need more than `max_points` in all, and with `:tolerance_too_fine` if rounding wouldn't allow that tolerance. |
+| `outlines(tolerance, max_points = 1_000_000, sheet = none)` | Returns a polygon for each drop, oldest first, with a copy of its ink. It fails with `:out_of_points` if they need more than `max_points` in all, and with `:tolerance_too_fine` if rounding wouldn't allow that tolerance. Before either, it fails with `:bad_sheet` unless a sheet's coordinates are from -1e50 to 1e50, and its width and height are above 0. |
 | `origin(point)` | Returns which drop a point came from and where it landed, which lets you shade or texture a drop. |
 | `carry(point, first = 0)` | Returns where a point ends up after the actions from index `first` on. It panics if `first` is more than the number of actions. |
 
@@ -110,9 +136,10 @@ rounding by much more, as NOTES.md warns. It also gives the finest tolerance, wh
 raises.
 
 `ink_at` takes time in proportion to the number of actions, and `outlines` to that times the number
-of points and corners. The demo has 125 actions, and takes about a second for its 120,000 points or
-its 540,000 pixels. Each stroke that crosses an outline leaves corners, so their time grows with the
-square of such strokes: 1,000 across one drop take 0.1 s, and 8,000 take 6 s.
+of points and corners. The demo has 125 actions, and takes about a second for its 540,000 pixels, or
+to trace 120,000 points and trim them to 69,000. Each stroke that crosses an outline leaves corners,
+so their time grows with the square of such strokes: 1,000 across one drop take 0.1 s, and 8,000
+take 6 s.
 
 A point's cost doesn't depend on the number of waves. Tracing is slower with them: 1,000 wavy strokes
 across one drop take up to 1 s. Faint waves that are shorter than an edge cost most, since each such

@@ -2,7 +2,7 @@
 // the ink at each pixel. Both give the same picture. A second argument can name a recipe.
 
 import io
-import marbling { Action, Bath, Comb, Drop, Swirl, Wave, point }
+import marbling { Action, Bath, Comb, Drop, Sheet, Swirl, Wave, point }
 import markup
 import math { pi }
 import random
@@ -10,6 +10,7 @@ import random
 // The sheet is measured in pixels, with y running down.
 const width = 900
 const height = 600
+const page = Sheet { least: point(0, 0), greatest: point(width, height) }
 
 data Color { red: u8, green: u8, blue: u8 }
 
@@ -82,7 +83,7 @@ fn Color.css(self) -> Text { "#{@red.hex(2)}{@green.hex(2)}{@blue.hex(2)}" }
 
 fn svg(bath: Bath<Color>) -> Html {
   var shapes = List<Html>()
-  for outline in bath.outlines(tolerance: 0.25) {
+  for outline in bath.outlines(tolerance: 0.25, sheet: page) {
     points = outline.points.map(at => "{at.x.to_fixed(2)},{at.y.to_fixed(2)}").join(" ")
     shapes.push("<polygon fill='{outline.ink.css()}' points='{points}'/>")
   }

@@ -6,6 +6,13 @@ test "the SVG has a polygon in each drop's color" {
   expect svg(one_drop()).text().contains("<polygon fill='#183153' points='1.00,0.00 0.71,0.71 ")
 }
 
+test "the SVG is trimmed to the page, and a drop that misses it has no points" {
+  expect svg(one_drop()).text().contains(" 0.00,1.00 0.00,0.00'/>")
+
+  missed = Bath<Color>.of([:drop(Drop { center: point(902, 300), radius: 1, ink: navy })])
+  expect svg(missed).text().contains("points=''")
+}
+
 test "the PPM has a pixel for each point, and paper where the bath is bare" {
   (header, pixels) = ppm(one_drop()).cut('\n')
   expect header.utf8() == "P6 900 600 255"

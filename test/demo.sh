@@ -11,6 +11,10 @@ for recipe in "" serpentine bouquet; do
   "$work/demo" ppm $recipe > "$work/sheet-$recipe.ppm"
   test "$(grep -o '<polygon' "$work/sheet-$recipe.svg" | wc -l)" -eq 120
   test "$(wc -c < "$work/sheet-$recipe.ppm")" -eq 1620015
+
+  # Every point is on the page.
+  grep -oE -- '-?[0-9.]+,-?[0-9.]+' "$work/sheet-$recipe.svg" |
+    awk -F , '$1 < 0 || $1 > 900 || $2 < 0 || $2 > 600 { off++ } END { exit off > 0 || NR == 0 }'
 done
 
 # No two are alike.
