@@ -155,15 +155,21 @@ For any actions, with Int or the demo's colors as the ink:
   actions are undone from last to first, and the bare bath only if there's no such drop. `origin`
   gives that drop and that point.
 - When `outlines` succeeds, there's exactly one outline for each drop, with its ink, in the order
-  they were dropped, and each has at least four points. So adding a swirl or a comb, wavy or not,
-  never changes their number or order (proved.stet), though it can use up the budget.
-- No edge has a measured error above the tolerance. Each edge, including the one that closes an
-  outline, joins the ends of one piece of a curve, and is within the tolerance of six evenly spaced
-  points of that piece and of the corners that were found in it.
-- `outlines` succeeds unless the tolerance is below the finest, or the outlines need more than
-  `max_points` points. How many they need doesn't depend on the budget, and it returns just that
-  many. `:out_of_points` names the first drop that doesn't fit, and `:tolerance_too_fine` gives the
-  least tolerance that isn't refused. It always ends, and never panics.
+  they were dropped, with or without a sheet. So adding a swirl or a comb, wavy or not, never
+  changes their number or order (proved.stet), though it can use up the budget.
+- With no sheet, each outline has at least four points, and no edge has a measured error above the
+  tolerance. Each edge, including the one that closes an outline, joins the ends of one piece of a
+  curve, and is within the tolerance of six evenly spaced points of that piece and of the corners
+  that were found in it.
+- With a sheet, those same outlines are trimmed, and no point lies off the sheet, even by rounding.
+  Each of their points that's on the sheet is kept, and any new point is exactly on the border. An
+  outline whose points are all on the sheet comes back exactly as it was.
+- A sheet is refused just when a coordinate is out of range or its width or height isn't above 0,
+  whatever the tolerance. Any other sheet leaves the finest tolerance as it is (proved.stet).
+- Given no bad sheet, `outlines` succeeds unless the tolerance is below the finest, or the outlines
+  have more than `max_points` points before or after they're trimmed. Their points don't depend on
+  the budget. `:out_of_points` names the first drop that doesn't fit, and `:tolerance_too_fine`
+  gives the least tolerance that isn't refused. It always ends, and never panics.
 
 ## What's only tested
 The proofs take the geometry as given. It's tested with worked examples, hard cases, and random
@@ -179,5 +185,7 @@ patterns against a plain version (tests/model.tests).
   That's no strict bound. The worst of half a million random patterns was 1.09, and of as many with
   strokes that nearly cancel, 1.38. With waves, it was 1.04 in 50,000, and 1.12 in 30,000 that
   nearly cancel. Rounding can add more, as NOTES.md says.
-- That painting the outlines gives `ink_at`'s picture.
+- That painting the outlines gives `ink_at`'s picture, and that trimmed ones give it on the sheet.
+- Where along the border a shape is cut, that its points stay in order, and that a shape which
+  misses the sheet has no points, even if it curls around it.
 - That the finest tolerance is the number that NOTES.md describes.

@@ -131,6 +131,6 @@ pub spec fn Action.is_in_range(self, field: Field) -> Bool {
   }
 }
 
-spec fn coordinates_fit(point: Point) -> Bool {
+pub spec fn coordinates_fit(point: Point) -> Bool {
   -1e50 <= point.x <= 1e50 and -1e50 <= point.y <= 1e50
 }

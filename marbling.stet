@@ -164,28 +164,52 @@ pub fn Bath.outlines<Ink: Copy>(
   }
 
   claim if succeeds { result.sum(outline => outline.points.size) <= max_points }
-  claim if succeeds {
+  claim if succeeds and sheet is none {
     every outline in result { outline.points.size >= 4 }
   }
 
   // No edge has a measured error above the tolerance.
-  claim if succeeds {
+  claim if succeeds and sheet is none {
     every index in 0..@actions.size { @is_outlined(index, result, tolerance) }
   }
 
-  // It only fails if the tolerance is too fine or the budget is too small, and it says which.
-  spec least = tracing.finest_tolerance(@deformations)
-  spec needed = @points_needed(@actions.size, tolerance)
+  // A sheet only trims those same outlines, and no point lies off it.
+  claim if succeeds {
+    every index, action in @actions {
+      if action is :drop(_) {
+        result.get(dropped_inks(@actions[..index]).size) is some(outline)
+          and identical(outline.points, @shape(index, tolerance, sheet))
+      }
+    }
+  }
 
-  claim succeeds == (tolerance >= least and needed <= max_points)
-  claim if succeeds { result.sum(outline => outline.points.size) == needed }
-  claim if not (tolerance >= least) { fails :tolerance_too_fine(given) and identical(given, least) }
+  claim if succeeds and sheet is some(paper) {
+    every outline in result {
+      every at in outline.points { paper.holds(at) }
+    }
+  }
+
+  // It only fails if the sheet is bad, the tolerance is too fine or the budget is too small, and it
+  // says which.
+  spec is_bad_sheet = sheet is some(paper) and not paper.is_usable()
+  spec least = tracing.finest_tolerance(@deformations)
+  spec needed = @budget_needed(@actions.size, tolerance, sheet)
+  spec kept = @points_kept(@actions.size, tolerance, sheet)
+
+  claim succeeds == (not is_bad_sheet and tolerance >= least and needed <= max_points)
+  claim if succeeds { result.sum(outline => outline.points.size) == kept }
+  claim (fails :bad_sheet) == is_bad_sheet
+  claim if not is_bad_sheet and not (tolerance >= least) {
+    fails :tolerance_too_fine(given) and identical(given, least)
+  }
+
   claim if fails :tolerance_too_fine(_) { not (tolerance >= least) }
 
   // The drops before the one that it names all fit in the budget, and that one doesn't.
   claim if fails :out_of_points(index) {
     @actions.get(index) is some(:drop(_))
-      and @points_needed(index, tolerance) <= max_points < @points_needed(index + 1, tolerance)
+      and @budget_needed(index, tolerance, sheet) <= max_points
+      and max_points < @budget_needed(index + 1, tolerance, sheet)
   }
 
   if sheet is some(paper) and not paper.is_usable() { fail :bad_sheet }
@@ -199,12 +223,24 @@ pub fn Bath.outlines<Ink: Copy>(
   // A cut can add points as well as remove them, so they're counted both before and after it.
   var room_to_trace = max_points, room = max_points
   for index, action in @actions {
+    invariant room_to_trace == max_points - @points_needed(index, tolerance)
+    invariant room == max_points - @points_kept(index, tolerance, sheet)
+    invariant room == max_points - outlines.sum(outline => outline.points.size)
+    invariant outlines.size == dropped_inks(@actions[..index]).size
+    invariant if sheet is none {
+      every earlier in 0..index { @is_outlined(earlier, outlines, tolerance) }
+    }
+
     :drop(drop) = action else continue
     whole =
       tracer.trace(index, drop.center, drop.radius, room_to_trace) else fail :out_of_points(index)
 
     room_to_trace -= whole.size
     points = if sheet is some(paper) { paper.trim(whole) } else { whole }
+    prove identical(points, @shape(index, tolerance, sheet))
+    prove @points_kept(index + 1, tolerance, sheet)
+      == @points_kept(index, tolerance, sheet) + points.size
+    prove @points_kept(index + 1, tolerance, sheet) <= kept
     if points.size > room { fail :out_of_points(index) }
     room -= points.size
     outlines.push(Outline { ink: drop.ink, points })
@@ -233,6 +269,31 @@ pub spec fn Bath.points_needed(self, count: Int, tolerance: F64) -> Int {
   } else {
     0
   })
+}
+
+// How many they have once they're trimmed.
+pub spec fn Bath.points_kept(self, count: Int, tolerance: F64, sheet: Sheet?) -> Int {
+  claim if sheet is none { result == @points_needed(count, tolerance) }
+
+  range_list(0, count).sum(index => @shape(index, tolerance, sheet).size)
+}
+
+// The least budget that's enough for them.
+pub spec fn Bath.budget_needed(self, count: Int, tolerance: F64, sheet: Sheet?) -> Int {
+  max(@points_needed(count, tolerance), @points_kept(count, tolerance, sheet))
+}
+
+// The points that the action at this index gives, whatever the budget.
+pub spec fn Bath.shape(self, index: Int, tolerance: F64, sheet: Sheet?) -> [Point] {
+  some(:drop(drop)) = @actions.get(index) else return []
+  whole = Tracer(@deformations, tolerance).polygon(index, drop.center, drop.radius)
+
+  // No list that a program holds can be longer than this.
+  if sheet is some(paper) and paper.is_usable() and whole.size <= 1 << 48 {
+    paper.trim(whole)
+  } else {
+    whole
+  }
 }
 
 // The drops' inks, in order.

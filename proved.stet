@@ -1,7 +1,7 @@
 // Laws about several calls. This file is only here for its proofs, and users can't import it.
 
 import ./deformations { Deformation }
-import ./marbling { Action, Bath, Comb }
+import ./marbling { Action, Bath, Comb, Sheet }
 
 // Adding a comb or a swirl anywhere in the list leaves the outlines' number and order as they were.
 pub proof fn a_stroke_keeps_the_outlines(
@@ -63,9 +63,21 @@ pub proof fn the_finest_tolerance_is_accepted(
   }
 }
 
+// A sheet doesn't change the number that a refusal gives.
+pub proof fn a_sheet_keeps_the_finest_tolerance(
+  bath: Bath<Int>,
+  tolerance: F64,
+  budget: Size,
+  sheet: Sheet,
+) {
+  require sheet.is_usable()
+
+  claim identical(finest_of(bath, tolerance, budget, sheet), finest_of(bath, tolerance, budget))
+}
+
 // Returns the number that's given if the tolerance is refused.
-fn finest_of(bath: Bath<Int>, tolerance: F64, max_points: Size) -> F64? {
-  _ = bath.outlines(tolerance, max_points) catch e {
+fn finest_of(bath: Bath<Int>, tolerance: F64, max_points: Size, sheet: Sheet? = none) -> F64? {
+  _ = bath.outlines(tolerance, max_points, sheet) catch e {
     if e is :tolerance_too_fine(finest) { return finest }
   }
 

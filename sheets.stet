@@ -1,12 +1,26 @@
 // Cuts a polygon down to a sheet of paper, along one side of the sheet at a time.
 
 import vectors { vec2 }
-import ./actions { Point, is_position }
+import ./actions { Point, coordinates_fit, is_position }
 
 // A rectangle with its sides along the axes. Its border counts as on it.
 pub data Sheet { least: Point, greatest: Point }
 
+pub spec fn Sheet.holds(self, at: Point) -> Bool {
+  @least.x <= at.x <= @greatest.x and @least.y <= at.y <= @greatest.y
+}
+
+pub spec fn Sheet.is_in_line_with_a_side(self, at: Point) -> Bool {
+  at.x == @least.x or at.x == @greatest.x or at.y == @least.y or at.y == @greatest.y
+}
+
 pub fn Sheet.is_usable(self) -> Bool {
+  claim result
+    == (coordinates_fit(@least)
+      and coordinates_fit(@greatest)
+      and @greatest.x - @least.x > 0.0
+      and @greatest.y - @least.y > 0.0)
+
   is_position(@least)
     and is_position(@greatest)
     and @least.x < @greatest.x
@@ -16,6 +30,20 @@ pub fn Sheet.is_usable(self) -> Bool {
 // Returns the part of a polygon that's on the sheet. If that's in several pieces, they're joined by
 // edges that run along the border and back.
 pub fn Sheet.trim(self, take polygon: List<Point>) -> List<Point> {
+  require @is_usable()
+
+  claim never panics
+  claim terminates
+  claim every at in result { @holds(at) }
+  claim if every at in old polygon { @holds(at) } { identical(result, old polygon) }
+
+  // No point that's on the sheet is lost, and any new one is exactly on the border.
+  claim every at in old polygon {
+    if @holds(at) { result.has(at) }
+  }
+
+  claim every at in result { (old polygon).has(at) or @is_in_line_with_a_side(at) }
+
   if polygon.all(at => Side.all.all(side => @is_inside(side, at))) { return polygon }
 
   // A corner that's one of the polygon's own points is never a stray.
@@ -40,6 +68,22 @@ fn Sheet.is_inside(self, side: Side, at: Point) -> Bool {
 
 // Replaces each stretch of a polygon that's beyond one side with a straight edge along that side.
 fn Sheet.cut(self, side: Side, polygon: [Point]) -> List<Point> {
+  require @is_usable()
+
+  claim every other: Side {
+    if other == side or every at in polygon { @is_inside(other, at) } {
+      every at in result { @is_inside(other, at) }
+    }
+  }
+
+  claim every at in polygon {
+    if @holds(at) { result.has(at) }
+  }
+
+  claim every at in result {
+    @is_in_line_with_a_side(at) or any original in polygon { identical(original, at) }
+  }
+
   var points = List<Point>()
   for i, start in polygon {
     end = polygon[(i + 1) % polygon.size]
@@ -78,6 +122,14 @@ fn transposed(at: Point) -> Point { vec2(at.y, at.x) }
 // outside, it now runs out to a corner and back, perhaps by way of others. This takes those corners
 // out, and any point that's repeated, as one is if it was on the border already.
 fn without_strays(polygon: [Point], corners: [Point]) -> List<Point> {
+  claim every at in result {
+    any original in polygon { identical(original, at) }
+  }
+
+  claim every at in polygon {
+    if at == at and not corners.has(at) { result.has(at) }
+  }
+
   var kept = List<Point>()
   for next in polygon {
     while kept is [.., before, last] and is_stray(before, last, next, corners) { _ = kept.pop() }

@@ -46,6 +46,7 @@ pub fn Tracer.trace(self, index: Size, center: Point, radius: F64, room: Size) -
   claim if result is some(outline) { 4 <= outline.size <= room }
   claim (result is none) == (edges.size > room)
   claim if result is some(outline) { outline.size == edges.size and @is_accurate(outline, edges) }
+  claim if result is some(outline) { identical(outline, @polygon(index, center, radius)) }
 
   var points = List<Point>()
 
@@ -228,6 +229,13 @@ pub spec fn Tracer.edges(self, index: Size, center: Point, radius: F64) -> [Span
   claim @are_joined(result) and identical(@end_of(result[result.size - 1]), @start_of(result[0]))
 
   @refined(quarters(index + 1, center, radius).reversed(), any_budget)
+}
+
+// The points of a drop's outline, whatever the budget.
+pub spec fn Tracer.polygon(self, index: Size, center: Point, radius: F64) -> [Point] {
+  require index < @deformations.size
+
+  @edges(index, center, radius).map(span => @start_of(span))
 }
 
 // Takes the spans from last to first, and halves each only until it can be an edge. It gives up
