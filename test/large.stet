@@ -1,6 +1,7 @@
-// Traces a pattern of 400,000 points, and some that use up the default budget of a million.
+// Traces a pattern of 400,000 points, and some that use up the default budget of a million. It also
+// trims one that nearly does.
 
-import marbling { Action, Bath, Comb, Drop, OutlineError, Swirl, Wave, WaveShape, point }
+import marbling { Action, Bath, Comb, Drop, OutlineError, Sheet, Swirl, Wave, WaveShape, point }
 import random
 
 fn sprinkled(count: Size) -> List<Action<Int>> {
@@ -20,6 +21,26 @@ fn trace_many_drops() {
   }
 
   Console.print("100 drops took {outlines.sum(outline => outline.points.size)} points")
+}
+
+// This drop is wound around the origin thousands of times, so a sheet there has as many stray
+// corners to lose.
+fn trim_a_long_coil() {
+  bath = Bath<Int>.of([
+    :drop(Drop { center: point(10, 0), radius: 1, ink: 0 }),
+    :swirl(Swirl { center: point(0, 0), radius: 10, angle: 150_000, reach: 0.3 }),
+  ])
+
+  whole = bath.outlines(1)[0].points
+  inner = bath.outlines(1, sheet: Sheet { least: point(-5, -5), greatest: point(5, 5) })[0].points
+  if not inner.is_empty() { panic("the coil misses this sheet") }
+
+  half = bath.outlines(1, sheet: Sheet { least: point(0, -20), greatest: point(20, 20) })[0].points
+  if half.filter(at => at.x != 0.0) != whole.filter(at => at.x > 0.0) {
+    panic("the points on the sheet should be kept, in order, and no others")
+  }
+
+  Console.print("a coil of {whole.size} points was trimmed to {half.size}")
 }
 
 // Stirring with two vortices in turn makes an outline's length grow exponentially.
@@ -56,6 +77,7 @@ fn expect_to_run_out(actions: [Action<Int>]) {
 
 fn main() {
   trace_many_drops()
+  trim_a_long_coil()
   run_out_of_points()
   for shape in WaveShape.all { run_out_on_waves(shape) }
 }
