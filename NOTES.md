@@ -17,7 +17,6 @@
    close to an edge, or off the sheet if I named one.
 7. Ink that's under a tooth stays on that tooth's path.
 8. No point that I get for a sheet lies off it, not even by rounding.
-9. If I name no sheet, nothing is cut or refused on account of one.
 
 ## Other rules
 - When the budget runs out, `outlines` fails and returns nothing, since a coarse outline would be
