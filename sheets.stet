@@ -14,7 +14,7 @@ pub spec fn Sheet.is_in_line_with_a_side(self, at: Point) -> Bool {
   at.x == @least.x or at.x == @greatest.x or at.y == @least.y or at.y == @greatest.y
 }
 
-pub fn Sheet.is_usable(self) -> Bool {
+internal fn Sheet.is_usable(self) -> Bool {
   claim result
     == (coordinates_fit(@least)
       and coordinates_fit(@greatest)
@@ -29,7 +29,7 @@ pub fn Sheet.is_usable(self) -> Bool {
 
 // Returns the part of a polygon that's on the sheet. If that's in several pieces, they're joined by
 // edges that run along the border and back.
-pub fn Sheet.trim(self, take polygon: List<Point>) -> List<Point> {
+internal fn Sheet.trim(self, take polygon: List<Point>) -> List<Point> {
   require @is_usable()
 
   claim never panics
