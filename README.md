@@ -146,34 +146,35 @@ across one drop take up to 1 s. Faint waves that are shorter than an edge cost m
 stroke's ripple is measured at 32 places: 1,000 of those take 50 s.
 
 ## What's proved
-For any actions, with Int or the demo's colors as the ink:
+These hold for any actions, with Int or the demo's colors as the ink. They take as given the
+arithmetic that moves a point, rounding and all, so they don't say that the picture is right.
 - `Bath.of` accepts the actions exactly when all their numbers are within the limits in NOTES.md.
   Otherwise it names the first bad action, and a field of it that's out of range.
-- A comb's reverse is accepted just when the comb is, and a comb with a sway of 0 is worked out as
-  the very same stroke as one with no wave (proved.stet).
-- `ink_at` always answers. It gives the ink of the first drop whose disc holds the point as the
-  actions are undone from last to first, and the bare bath only if there's no such drop. `origin`
-  gives that drop and that point.
+- A comb's reverse is accepted just when the comb is. A comb with a sway of 0 is the very same
+  stroke as one with no wave.
+- `ink_at` undoes the actions from last to first, and gives the ink of the first drop that the point
+  falls in. It gives the bare bath only if there's no such drop. `origin` gives that drop, and the
+  point's place in it.
 - When `outlines` succeeds, there's exactly one outline for each drop, with its ink, in the order
-  they were dropped, with or without a sheet. So adding a swirl or a comb, wavy or not, never
-  changes their number or order (proved.stet), though it can use up the budget.
-- With no sheet, each outline has at least four points, and no edge has a measured error above the
-  tolerance. Each edge, including the one that closes an outline, joins the ends of one piece of a
-  curve, and is within the tolerance of six evenly spaced points of that piece and of the corners
-  that were found in it.
-- With a sheet, those same outlines are trimmed, and no point lies off the sheet, even by rounding.
-  Each of their points that's on the sheet is kept, and any new point is exactly on the border. An
-  outline whose points are all on the sheet comes back exactly as it was.
+  they were dropped. No comb, wave, swirl or sheet changes their number or order, though it can use
+  up the budget.
+- With no sheet, each outline has at least four points. Every edge, including the one that closes
+  the outline, is within the tolerance where it's measured: at six places, and at the corners that
+  were found.
+- With a sheet, no point lies off it, even by rounding. Each point of the untrimmed outline that's
+  on the sheet is kept, and any new point is exactly on the border. An outline whose points are all
+  on the sheet comes back exactly as it was.
 - A sheet is refused just when a coordinate is out of range or its width or height isn't above 0,
-  whatever the tolerance. Any other sheet leaves the finest tolerance as it is (proved.stet).
-- Given no bad sheet, `outlines` succeeds unless the tolerance is below the finest, or the outlines
-  have more than `max_points` points before or after they're trimmed. Their points don't depend on
-  the budget. `:out_of_points` names the first drop that doesn't fit, and `:tolerance_too_fine`
-  gives the least tolerance that isn't refused. It always ends, and never panics.
+  whatever the tolerance. Any other sheet leaves the finest tolerance as it is.
+- You never get more than `max_points` points, and the points that you get don't depend on it.
+- `outlines` fails only for a bad sheet, a tolerance below the finest, or outlines that have more
+  than `max_points` points before or after they're trimmed. `:tolerance_too_fine` gives the least
+  tolerance that isn't too fine, and `:out_of_points` names the first drop that doesn't fit.
+- `ink_at` and `outlines` always end, given the time and memory, and never panic.
 
 ## What's only tested
-The proofs take the geometry as given. It's tested with worked examples, hard cases, and random
-patterns against a plain version (tests/model.tests).
+The geometry is tested with worked examples, hard cases, and random patterns against a plain version
+(tests/model.tests).
 - Where one action takes a point, however far off it is, that undoing it puts the point back, and
   that nothing overflows within the limits.
 - That a wavy comb's reverse puts the ink back, and that ink under a tooth stays on its path.
@@ -186,6 +187,7 @@ patterns against a plain version (tests/model.tests).
   strokes that nearly cancel, 1.38. With waves, it was 1.04 in 50,000, and 1.12 in 30,000 that
   nearly cancel. Rounding can add more, as NOTES.md says.
 - That painting the outlines gives `ink_at`'s picture, and that trimmed ones give it on the sheet.
-- Where along the border a shape is cut, that its points stay in order, and that a shape which
-  misses the sheet has no points, even if it curls around it.
+- That trimming adds the right points on the border, so that a shape keeps all of its area that's on
+  the sheet. Also that its points stay in order, and that a shape which misses the sheet has no
+  points, even if it curls around it.
 - That the finest tolerance is the number that NOTES.md describes.
