@@ -52,3 +52,47 @@ These follow from what NOTES.md says, so I don't count them as bugs, but each co
    250 drops of radius 10 at (10 × i, 0), at a tolerance of 0.1. That fails with `:out_of_points`,
    while the same row at (0, 10 × i) takes 20,201 points. A spacing of 10.001 takes 17,462, but one
    of 9.999 runs out too, so either count can be defended.
+
+## 2027-01-09, at bdaac18
+A second review, which looked where the first didn't. I found one small bug, and no panic or wrong
+picture. The code hasn't changed, so the first review's findings are still open.
+
+### What I tried
+Everything went through separate programs that import the package.
+- About 65,000 traced patterns, with 20,000 places on each rim checked against `carry`, and the
+  painted outlines against `ink_at`. They had sizes that differ by up to a million times, 20 to 80
+  actions, faint ripples under fine strokes, huge drops on small ones, or whole numbers throughout.
+  The worst error was 1.05 tolerances. Another 16,000 ran out of the small budgets that I gave them.
+- 9,900 extreme sheets against a cut in exact fractions: one float wide, 1e-9 wide, or with sides at
+  1e50. The areas agreed, and no point was off its sheet.
+- Inks of eight types, among them an optional, a NaN, a list and a borrowed text. An ink of none is
+  told apart from the bare bath, and `stet release` passes on that program.
+- One pattern moved up to 1e9 from the origin, pulls down to 5e-324, points out to 1.7e308, an empty
+  bath, and up to 10,000 drops, which take 37 s.
+- Known answers: a wavy stroke drawn back and forth up to 80 times, and strokes cut into small steps.
+
+### Bug (small): an outline can repeat its first point at the end
+- **Input:** these three actions, and `outlines(0.1)` or `outlines(0.01)`. The swirl turns the first
+  drop's rim onto the spot where the second lands.
+  - `Drop { center: point(-1, 0), radius: 4, ink: 0 }`
+  - `Swirl { center: point(2, 0), angle: pi, reach: 1, radius: 1 }`
+  - `Drop { center: point(1, 0), radius: 5, ink: 1 }`
+- **Right answer:** a last point that differs from the first. NOTES.md says that an outline's "first
+  point isn't repeated at the end".
+- **What it did:** the first outline starts and ends with exactly (1, 5.000000000000001), so its
+  closing edge has no length. The picture is right, but a caller that takes each edge's direction
+  would divide by zero. It's rare: I saw it in one of 54,000 outlines of whole-number patterns, and
+  in none from 111,000 shorter patterns.
+
+### For the owner to decide
+README.md names both gaps, so I don't count them as bugs, but each could hurt a user.
+1. **Outlines often cross themselves.** README.md says that outlines which lie close together may
+   cross, and that's true of the two sides of one thin shape as well. In the demo's bouquet, 83 of
+   the 120 trimmed outlines cross themselves, in 2,844 places, not counting edges along the border.
+   In its other two patterns, 15 and 13 do. A fill looks right, but a cutter would cut through the
+   shape, and a program that needs simple polygons may refuse them.
+2. **Strokes that are given in small steps take minutes,** as they might if a program records a drag.
+   Take the demo's bouquet, and replace each of its five combs with n copies that have 1/n of the
+   pull. That's the same pattern, and `outlines(0.25)` gives 273,015 points each time. It takes 2 s
+   for n = 1, 12 s for 10, 39 s for 30 and 178 s for 100. That fits README.md's rule for the cost,
+   but its example, 0.1 s for 1,000 strokes across one drop, wouldn't lead a user to expect it.
