@@ -1,7 +1,9 @@
 // Strokes that are taken back, by drawing their reverses from last to first.
 
-import marbling { Action, Bath, Comb, Point, point }
+import marbling { Action, Bath, Comb, Point, Swirl, point }
+import random
 import ./helpers { drop }
+import ./model { any_actions, any_point, between, from_polar, straight_or_waved }
 
 const unit_drop = drop(0, 0, 1, 7)
 
@@ -26,4 +28,52 @@ fn is_unit_circle(outline: [Point]) -> Bool { outline.all(at => at.length().is_n
 test "laps of a square that are taken back leave a drop round" {
   (count, side) = each((2, 30.0), (1, 1000.0), (1, 30.0), (2, 10.0))
   expect is_unit_circle(Bath.of([unit_drop] + and_back(laps(count, side))).outlines(0.01)[0].points)
+}
+
+// Each stroke passes close by where the others have taken this point, and so magnifies their
+// rounding there.
+fn steep_pile(edit rng: random.Rng, start: Point) -> List<Action<Int>> {
+  var strokes = List<Action<Int>>()
+  for _ in 0..4 + rng.below(6) {
+    aside = from_polar(point(0, 0), 1, between(edit rng, 0, 7))
+    through = Bath.of(strokes).carry(start) + aside * between(edit rng, 0, 0.5)
+    pull = between(edit rng, 3, 6).exp()
+    strokes.push(
+      if rng.below(4) == 0 {
+        :swirl(Swirl { center: through + aside * pull, angle: 1, reach: 1, radius: pull })
+      } else {
+        :comb(Comb { through, pull: aside.perpendicular() * pull, reach: 1 })
+      }
+    )
+  }
+
+  strokes
+}
+
+test "any strokes that are taken back leave a drop round, however steep" (seed: u64) {
+  var rng = random.new(seed)
+  on_rim = from_polar(point(0, 0), 1, between(edit rng, 0, 7))
+  strokes = straight_or_waved(seed, steep_pile(edit rng, on_rim))
+  bath = Bath.of([unit_drop] + and_back(strokes))
+  expect is_unit_circle(bath.outlines(0.01)[0].points)
+  expect bath.ink_at(on_rim * 0.999999) == 7 and bath.ink_at(on_rim * 1.000001) is none
+}
+
+test "strokes that are taken back, anywhere in a pattern, leave all its ink in place" (seed: u64) {
+  var rng = random.new(seed)
+  plain = any_actions(edit rng)
+  start = any_point(edit rng)
+
+  // The second pile may land in the first, before that has been taken back.
+  var actions = plain
+  for _ in 0..2 {
+    at = rng.below(actions.size + 1)
+    pile = steep_pile(edit rng, Bath.of(actions[..at]).carry(start))
+    actions = actions[..at] + and_back(pile) + actions[at..]
+  }
+
+  end = Bath.of(plain).carry(start)
+  expect Bath.of(actions).carry(start) == end
+  expect Bath.of(actions).origin(end).point == Bath.of(plain).origin(end).point
+  expect Bath.of(actions).ink_at(end) == Bath.of(plain).ink_at(end)
 }
