@@ -31,12 +31,11 @@
   be anything above 0.
 - A stroke fades exponentially, by the formulas in README.md.
 - The tolerance bounds the error at the measured places, and not along the whole edge.
-- `outlines` doesn't fail when strokes magnify rounding beyond the tolerance. The finest tolerance
-  only counts the steepest stroke, since the product of them all would refuse ordinary patterns.
-  **So very steep strokes, piled up and then taken back, can give a wrong outline with no failure,**
-  even far above the finest tolerance. Four crossing strokes with a pull of 1,000 reaches, and then
-  their reverses, left a drop of radius 1 out by 0.08 at a tolerance of 0.01. Eight of 100 reaches
-  left it out by 4. `ink_at` is rounded in the same way.
+- A stroke that's taken back, as README.md describes, doesn't count toward the finest tolerance, and
+  its teeth and turns aren't traced. It and its reverse keep their indexes, and a `carry` that starts
+  between them is moved by the reverse.
+- The finest tolerance only counts the steepest stroke, since the product of them all would refuse
+  ordinary patterns.
 - A point that's exactly on a drop's rim has that drop's ink.
 - Whatever is at a drop's very center is carried to the rim, on the side toward +x.
 - An outline that passes through a later drop's center, or within rounding of it, follows that

@@ -41,6 +41,16 @@ The bath has no edges, and lengths are in whatever unit you choose.
 
 A Comb's or a Swirl's `reversed()` is the stroke that undoes it.
 
+### Taking strokes back
+Draw the `reversed()` of your last strokes, last first, and every call skips both the strokes and
+their reverses. So the ink is exactly where it was, however steep they were.
+
+**That's the only guard against a pile of steep strokes.** It needs each stroke's exact reverse, with
+nothing between the two but other strokes that were taken back. If you undo a pile in another way,
+such as in half steps or after a drop, it's all worked out, and each stroke can magnify rounding by
+about its pull over its reach. Once those multiply to some 1e11 on one spot, as for eight crossing
+strokes of 30 reaches or four of 1,000, an outline can have a spike, and you aren't told.
+
 ## Waves
 Give a comb a `Wave { shape, sway, wavelength, phase = 0 }`, and it swings from side to side as it's
 drawn, without turning. At a distance d from `through` in the direction of the pull, a `:smooth` wave
@@ -132,8 +142,8 @@ split if any is over the tolerance, or if a tooth, a drop or a turn of a spiral 
 between them. It only spans whole waves if their ripple ends up far below the tolerance. Between
 those places the error can be a little more: the tests allow 1.2 times the tolerance. Outlines that
 lie closer together than that may cross. Steep strokes that are piled on one spot can magnify
-rounding by much more, as NOTES.md warns. It also gives the finest tolerance, which a steep wave
-raises.
+rounding by much more, unless they're taken back. NOTES.md gives the finest tolerance, which a steep
+wave raises.
 
 `ink_at` takes time in proportion to the number of actions, and `outlines` to that times the number
 of points and corners. The demo has 125 actions, and takes about a second for its 540,000 pixels, or
@@ -155,6 +165,8 @@ arithmetic that moves a point, rounding and all, so they don't say that the pict
 - `ink_at` undoes the actions from last to first, and gives the ink of the first drop that the point
   falls in. It gives the bare bath only if there's no such drop. `origin` gives that drop, and the
   point's place in it.
+- The only actions that are skipped are a stroke and its reverse, with just other such pairs between
+  them.
 - When `outlines` succeeds, there's exactly one outline for each drop, with its ink, in the order
   they were dropped. No comb, wave, swirl or sheet changes their number or order, though it can use
   up the budget.
@@ -178,6 +190,7 @@ The geometry is tested with worked examples, hard cases, and random patterns aga
 - Where one action takes a point, however far off it is, that undoing it puts the point back, and
   that nothing overflows within the limits.
 - That a wavy comb's reverse puts the ink back, and that ink under a tooth stays on its path.
+- That strokes which are taken back are always skipped, and so leave the ink exactly in place.
 - That every wave which shows is traced, and that a far-off stroke's waves don't use the budget.
 - That the pieces which are measured lie on the drop's true edge, that their corners are found, and
   that nothing slips between the samples. So the proofs say nothing of how many points an outline
@@ -185,7 +198,7 @@ The geometry is tested with worked examples, hard cases, and random patterns aga
 - That the true edge stays within 1.2 tolerances of the outline, even at the finest tolerance.
   That's no strict bound. The worst of half a million random patterns was 1.09, and of as many with
   strokes that nearly cancel, 1.38. With waves, it was 1.04 in 50,000, and 1.12 in 30,000 that
-  nearly cancel. Rounding can add more, as NOTES.md says.
+  nearly cancel. Rounding can add more, in a pile of steep strokes.
 - That painting the outlines gives `ink_at`'s picture, and that trimmed ones give it on the sheet.
 - That trimming adds the right points on the border, so that a shape keeps all of its area that's on
   the sheet. Also that its points stay in order, and that a shape which misses the sheet has no

@@ -12,7 +12,12 @@ import ./actions { Action, Comb, Point, Swirl, Wave }
 import ./samples { Corner, Samples, sample_count }
 
 // An action without its ink, and with whatever can be worked out ahead of time.
-pub type Deformation = spread(Spread) | shear(Shear) | weave(Weave) | twist(Swirl)
+pub type Deformation =
+  | spread(Spread)
+  | shear(Shear)
+  | weave(Weave)
+  | twist(Swirl)
+  | canceled(Size)  // A stroke that's taken back, or its reverse. This is the other one's index.
 
 pub fn Deformation.of<Ink>(action: Action<Ink>) -> Deformation {
   match action {
@@ -24,6 +29,69 @@ pub fn Deformation.of<Ink>(action: Action<Ink>) -> Deformation {
   }
 }
 
+// Returns a deformation for each action. A stroke and the reverse that takes it back both move
+// nothing. Working them out would only add rounding, which the reverses of a pile of steep strokes
+// can magnify without limit.
+pub fn deformations_of<Ink>(actions: [Action<Ink>]) -> List<Deformation> {
+  claim stand_for(result, actions)
+
+  var deformations = List<Deformation>()
+  var standing = List<Size>()  // The indexes of those that aren't canceled, in order.
+  for index, action in actions {
+    invariant stand_for(deformations, actions[..index])
+    invariant every i, at in standing {
+      at < index
+        and deformations[at] is not :canceled(_)
+        and every before in standing[..i] { before < at }
+    }
+
+    invariant every at in 0..index { deformations[at] is :canceled(_) or standing.has(at) }
+
+    if standing.last() is some(earlier) and takes_back(action, actions[earlier]) {
+      prove every between in earlier + 1..index {
+        deformations[between] is :canceled(inner) and earlier < inner < index
+      }
+
+      _ = standing.pop()
+      deformations[earlier] = :canceled(index)
+      deformations.push(:canceled(earlier))
+    } else {
+      standing.push(index)
+      deformations.push(Deformation.of(action))
+    }
+  }
+
+  deformations
+}
+
+// Deformations are compared, since they leave out the numbers that a comb ignores.
+fn takes_back<Ink>(later: Action<Ink>, earlier: Action<Ink>) -> Bool {
+  match earlier {
+    :drop(_) => false
+    :comb(comb) => Deformation.of(later) == Deformation.of<Int>(:comb(comb.reversed()))
+    :swirl(swirl) => Deformation.of(later) == :twist(swirl.reversed())
+  }
+}
+
+// Whether each action has its own deformation, unless it's one of a stroke and its reverse that
+// have only other such pairs between them.
+pub spec fn stand_for<Ink>(deformations: [Deformation], actions: [Action<Ink>]) -> Bool {
+  deformations.size == actions.size and every index, deformation in deformations {
+    if deformation is :canceled(other) {
+      (first, last) = (min(index, other), max(index, other))
+      first < last < actions.size
+        and deformations[other] is :canceled(back)
+        and back == index
+        and takes_back(actions[last], actions[first])
+        and every between in first + 1..last {
+          deformations[between] is :canceled(inner) and first < inner < last
+        }
+    } else {
+      identical(deformation, Deformation.of(actions[index]))
+    }
+  }
+}
+
 // Returns where the ink at a point goes.
 pub fn Deformation.apply(self, point: Point) -> Point {
   match self {
@@ -31,6 +99,7 @@ pub fn Deformation.apply(self, point: Point) -> Point {
     :shear(shear) => point + shear.shift(point)
     :weave(weave) => weave.apply(point)
     :twist(swirl) => twist(swirl, point)
+    :canceled(_) => point
   }
 }
 
@@ -51,6 +120,7 @@ pub inline fn Deformation.apply_to_each(self, edit samples: Samples) {
     :shear(shear) => samples.move_each(point => point + shear.shift(point))
     :weave(weave) => samples.move_each(point => weave.apply(point))
     :twist(swirl) => samples.move_each(point => twist(swirl, point))
+    :canceled(_) => {}
   }
 }
 
@@ -61,6 +131,7 @@ pub fn Deformation.undo(self, point: Point) -> Point? {
     :shear(shear) => point - shear.shift(point)
     :weave(weave) => weave.undo(point)
     :twist(swirl) => twist(swirl.reversed(), point)
+    :canceled(_) => point
   }
 }
 
@@ -93,6 +164,7 @@ pub inline fn Deformation.could_slip_between(
       strays_radially(samples, swirl.center, limit)
         or samples.any(sample => (turn(swirl, sample) - angle).abs() > pi)
     }
+    :canceled(_) => false
   }
 }
 
@@ -111,7 +183,7 @@ pub inline fn Deformation.add_corners(
   has_weaves: Bool,
 ) {
   match self {
-    :spread(_) => {}
+    :spread(_) | :canceled(_) => {}
     :shear(shear) => shear.add_corners(samples, edit corners)
     :weave(weave) => if has_weaves { weave.add_corners(samples, edit corners) }
     :twist(swirl) => samples.add_corners(
@@ -139,7 +211,7 @@ inline fn Deformation.bends_or_creases(self, start: Point, end: Point, least: F6
 
 fn Deformation.creases(self, start: Point, end: Point) -> Bool {
   match self {
-    :spread(_) => false
+    :spread(_) | :canceled(_) => false
     :shear(shear) => shear.crossing(start, end) is not none
     :weave(weave) => weave.creases(start, end)
     :twist(swirl) => crossing(swirl, start, end) is not none
@@ -154,6 +226,7 @@ fn Deformation.tightest_bend(self) -> F64 {
     :shear(shear) => shear.finest_detail
     :weave(weave) => weave.tightest_bend()
     :twist(swirl) => swirl.reach / (1.0 + swirl.angle.abs())
+    :canceled(_) => F64.infinity()
   }
 }
 
@@ -165,13 +238,14 @@ pub fn Deformation.extent(self) -> F64 {
     :shear(shear) => shear.through.length() + shear.pull.length()
     :weave(weave) => weave.shear.through.length() + weave.length + weave.wave.sway
     :twist(swirl) => swirl.center.length() + swirl.radius
+    :canceled(_) => 0.0
   }
 }
 
 // Returns about the most that a stroke can magnify a small error.
 pub fn Deformation.steepness(self) -> F64 {
   match self {
-    :spread(_) => 1.0
+    :spread(_) | :canceled(_) => 1.0
     :shear(shear) => 1.0 + shear.pull.length() / shear.reach
     :weave(weave) => weave.steepness()
     :twist(swirl) => 1.0 + swirl.angle.abs() * (1.0 + swirl.radius / swirl.reach)

@@ -7,7 +7,7 @@ must only panic explicitly
 
 import vectors { vec2 }
 import ./actions
-import ./deformations { Deformation, carried }
+import ./deformations { Deformation, carried, deformations_of, stand_for }
 import ./sheets
 import ./tracing { Tracer }
 
@@ -29,7 +29,7 @@ pub type Bath<Ink> {
   deformations: List<Deformation>,  // There's one for each action.
 }
   claim @deformations.size == @actions.size
-  claim every i, action in @actions { identical(@deformations[i], Deformation.of(action)) }
+  claim stand_for(@deformations, @actions)
 
 // The action at this index of the list has a number that's out of range.
 pub data BadAction { index: Size, field: Field }
@@ -54,7 +54,7 @@ pub fn Bath.of(take list: List<Action<Ink>>) -> Bath<Ink> fails BadAction {
     if action.bad_field() is some(field) { fail BadAction { index, field } }
   }
 
-  deformations = list.map(action => Deformation.of(action))
+  deformations = deformations_of(list)
   Bath { actions: list, deformations }
 }
 
@@ -113,6 +113,7 @@ pub spec fn Bath.undone(self, count: Size, at: Point) -> Origin {
     return Origin { drop: count - 1, point: at }
   }
 
+  if @deformations[count - 1] is :canceled(_) { return @undone(count - 1, at) }
   @undone(count - 1, Deformation.of(newest).undo(at) else at)
 }
 
@@ -120,11 +121,26 @@ pub spec fn Bath.undone(self, count: Size, at: Point) -> Origin {
 pub fn Bath.carry(self, start: Point, first: Size = 0) -> Point {
   require first <= @actions.size
 
-  claim identical(result, carried(@deformations, first, start))
+  claim identical(result, carried(@deformations_from(first), first, start))
 
   var later = start
-  for deformation in @deformations[first..] { later = deformation.apply(later) }
+  for done, deformation in @deformations[first..] {
+    later = if deformation is :canceled(other) and other < first {
+      Deformation.of(@actions[first + done]).apply(later)
+    } else {
+      deformation.apply(later)
+    }
+  }
+
   later
+}
+
+// A reverse does move a point that missed the stroke which it takes back.
+spec fn Bath.deformations_from(self, first: Size) -> [Deformation] {
+  range_list(0, @actions.size).map(index => match @deformations[index] {
+    :canceled(other) if other < first => Deformation.of(@actions[index])
+    else => @deformations[index]
+  })
 }
 
 // The edge of one drop, as a polygon whose last point joins its first. Later drops may lie inside

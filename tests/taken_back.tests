@@ -1,9 +1,11 @@
 // Strokes that are taken back, by drawing their reverses from last to first.
 
-import marbling { Action, Bath, Comb, Point, Swirl, point }
+import marbling { Action, Bath, Comb, Point, Swirl, Wave, point }
 import random
-import ./helpers { drop }
-import ./model { any_actions, any_point, between, from_polar, straight_or_waved }
+import ./helpers { drop, is_near }
+import ./model {
+  any_actions, any_point, any_stroke, between, from_polar, moved_by_all, straight_or_waved,
+}
 
 const unit_drop = drop(0, 0, 1, 7)
 
@@ -28,6 +30,23 @@ fn is_unit_circle(outline: [Point]) -> Bool { outline.all(at => at.length().is_n
 test "laps of a square that are taken back leave a drop round" {
   (count, side) = each((2, 30.0), (1, 1000.0), (1, 30.0), (2, 10.0))
   expect is_unit_circle(Bath.of([unit_drop] + and_back(laps(count, side))).outlines(0.01)[0].points)
+}
+
+test "strokes that are taken back don't raise the finest tolerance" {
+  bath = Bath.of([unit_drop] + and_back(laps(3, 1e20)))
+  expect is_unit_circle(bath.outlines(0.01)[0].points)
+  expect bath.outlines(0) fails :tolerance_too_fine(finest) and finest == 1e-12
+}
+
+test "a reverse takes a stroke back whatever the numbers that a comb ignores" {
+  actions = and_back(laps(1, 1000))
+  unswayed = Wave { shape: :smooth, sway: 0, wavelength: 1 }
+  reverses = actions[4..].map(action => {
+    :comb(comb) = action else panic("a lap has only combs")
+    Action<Int>.comb(Comb { ..comb, spacing: F64.nan(), wave: unswayed })
+  })
+
+  expect is_unit_circle(Bath.of([unit_drop] + actions[..4] + reverses).outlines(0.01)[0].points)
 }
 
 // Each stroke passes close by where the others have taken this point, and so magnifies their
@@ -76,4 +95,16 @@ test "strokes that are taken back, anywhere in a pattern, leave all its ink in p
   expect Bath.of(actions).carry(start) == end
   expect Bath.of(actions).origin(end).point == Bath.of(plain).origin(end).point
   expect Bath.of(actions).ink_at(end) == Bath.of(plain).ink_at(end)
+}
+
+test "strokes and reverses, in any order, move ink as the plain version does" (seed: u64) {
+  var rng = random.new(seed)
+  strokes = straight_or_waved(seed, [any_stroke(edit rng), any_stroke(edit rng)])
+  choices = and_back(strokes) + [drop(0.3, 0.4, 1, 7)]
+  actions = List.filled_by(7, _ => choices[rng.below(choices.size)])
+  start = point(between(edit rng, -2, 2), between(edit rng, -2, 2))
+  bath = Bath.of(actions)
+  for first in 0..=actions.size {
+    expect is_near(bath.carry(start, first), moved_by_all(actions[first..], start), 1e-7)
+  }
 }

@@ -120,8 +120,10 @@ test "a wavy stroke's reverse puts the ink back, whatever its phase" (seed: u64)
   var rng = random.new(seed)
   phase = between(edit rng, -1, 1) * F64(10).powi(rng.below(16))
   comb = Comb { ..any_wavy_comb(edit rng), wave: Wave { ..any_wave(edit rng), phase } }
-  bath = Bath<Int>.of([:comb(comb), :comb(comb.reversed())])
   start = any_point(edit rng)
-  expect is_near(bath.carry(start), start, 1e-9)
+
+  // In one bath, neither would be worked out.
+  (there, back) = (Bath<Int>.of([:comb(comb)]), Bath<Int>.of([:comb(comb.reversed())]))
+  expect is_near(back.carry(there.carry(start)), start, 1e-9)
   expect comb.reversed().reversed() == comb
 }
