@@ -84,3 +84,29 @@ test "a span is only an edge if the waves that it skips are too small to show" (
   // Any less than this is rounding. README.md allows 1.2 tolerances between the measured places.
   if worst > 1e-12 { expect not curve.is_straight(worst / 1.2) }
 }
+
+// Each of a span's corners goes through every later action, so tracing would take time in
+// proportion to the square of the strokes if they all left some.
+test "strokes that pass a span by leave it few corners, however many there are" (seed: u64) {
+  var rng = random.new(seed)
+  strokes = List.filled_by(1 + rng.below(200), _ => {
+    bearing = 7.0 * rng.float()
+    aside = vec2(bearing.cos(), bearing.sin())
+    wavelength = F64(10).pow(1.0 - 5.0 * rng.float())
+    wave = Wave { shape: :smooth, sway: wavelength * rng.float() / 10.0, wavelength }
+    comb = Comb {
+      through: aside * (15.0 + 10.0 * rng.float()),
+      pull: aside.perpendicular(),
+      reach: 1,
+    }
+
+    Deformation.of<Int>(match rng.below(4) {
+      0 => :comb(comb)
+      1 => :swirl(Swirl { center: comb.through, angle: 1, reach: 1, radius: 1 })
+      else => :comb(Comb { ..comb, wave })
+    })
+  })
+
+  span = Span { start: vec2(0.0, 0.0), end: vec2(rng.float(), rng.float()), stage: 0, pivot: none }
+  expect Tracer(strokes, 1).carry(span) is some(curve) and curve.corners.size <= 32
+}
