@@ -145,15 +145,31 @@ lie closer together than that may cross. Steep strokes that are piled on one spo
 rounding by much more, unless they're taken back. NOTES.md gives the finest tolerance, which a steep
 wave raises.
 
+## Time
 `ink_at` takes time in proportion to the number of actions, and `outlines` to that times the number
-of points and corners. The demo has 125 actions, and takes about a second for its 540,000 pixels, or
-to trace 120,000 points and trim them to 69,000. Each stroke that crosses an outline leaves corners,
-so their time grows with the square of such strokes: 1,000 across one drop take 0.1 s, and 8,000
-take 6 s.
+of points and corners. A stroke leaves a corner wherever a tooth crosses an outline, so the time can
+grow with the square of the strokes that cross one edge. A zigzag also leaves corners at its turns,
+even in ink that's far from its teeth, which makes many zigzags the slowest pattern of all.
 
-A point's cost doesn't depend on the number of waves. Tracing is slower with them: 1,000 wavy strokes
-across one drop take up to 1 s. Faint waves that are shorter than an edge cost most, since each such
-stroke's ripple is measured at 32 places: 1,000 of those take 50 s.
+These are from one core of a server, whose times vary by a third from run to run.
+
+| Pattern | Points | Time |
+|-|-:|-:|
+| The demo's 125 actions: `ink_at` for 540,000 pixels | | 1 s |
+| Its outlines at a tolerance of 0.25, trimmed | 69,000 | 1 s |
+| Its bouquet, untrimmed | 273,000 | 3 s |
+| A page of 100 drops under 100 straight strokes, at 0.25 | 7,300 | 0.3 s |
+| The same, with a smooth wave: a sway of 0.3 and a wavelength of 3 | 27,000 | 10 s |
+| The same, with a zigzag | 27,000 | 25 s |
+| 1,000 straight strokes across one drop of radius 100, at 0.1 | 2,100 | 0.8 s |
+| The same, with a smooth wave: a sway of 2 and a wavelength of 20 | 2,300 | 5 s |
+| The same, with a zigzag | 2,400 | 30 s |
+| The same, with a short zigzag: a sway of 0.3 and a wavelength of 3 | 3,500 | 110 s |
+| The same, with a smooth wave that's too faint to show, and shorter than an edge | 2,100 | 16 s |
+
+**A stroke that's given in many small steps costs as much as that many strokes.** With each of its
+combs in 100 steps, the bouquet has the same points and takes a hundred times as long, or some five
+minutes. So if you record a drag, join its steps into as few strokes as you can.
 
 ## What's proved
 These hold for any actions, with Int or the demo's colors as the ink. They take as given the
@@ -192,6 +208,8 @@ The geometry is tested with worked examples, hard cases, and random patterns aga
 - That a wavy comb's reverse puts the ink back, and that ink under a tooth stays on its path.
 - That strokes which are taken back are always skipped, and so leave the ink exactly in place.
 - That every wave which shows is traced, and that a far-off stroke's waves don't use the budget.
+- That smooth waves leave few corners in ink that their teeth pass by, however many strokes there
+  are, and that hundreds of them are traced in seconds (test/short_waves.stet).
 - That the pieces which are measured lie on the drop's true edge, that their corners are found, and
   that nothing slips between the samples. So the proofs say nothing of how many points an outline
   needs, or of the error between the measured places.

@@ -36,16 +36,55 @@ pub inline fn Samples.any(self, matches: fn(Point) -> Bool) -> Bool {
   count > 0
 }
 
-// A sharp bend or a ripple's crest that's between two samples, and its fraction of the way along
-// the whole curve.
-pub data Corner { point: Point, fraction: F64 }
+// A sharp bend between two samples, or a ripple's crest beside one, and its fraction of the way
+// along the whole curve.
+pub data Corner { point: Point, fraction: F64, is_crest: Bool = false }
 
-// Adds two corners for each sample, which are this far from it each way.
-pub fn Samples.add_to_each_side(self, edit corners: List<Corner>, offset: Point) {
-  for i in 0..sample_count {
-    corners.push(Corner { point: @get(i) + offset, fraction: fraction(i) })
-    corners.push(Corner { point: @get(i) - offset, fraction: fraction(i) })
+// Allows for a ripple that reaches this far each way from every sample.
+//
+// All of a curve's ripples share four crests for each sample, since every corner has to go through
+// every later action. They're the ends of two arms that span an ellipse around it, which is widened
+// to hold each ripple. Actions take a small ellipse to another, so it goes on holding them all.
+pub fn Samples.add_ripple(self, edit corners: List<Corner>, forward: Point, sideways: Point) {
+  first = corners.find_where(corner => corner.is_crest) else corners.size
+  if corners.size < first + 4 * sample_count {  // This is the first ripple.
+    for i in 0..sample_count {
+      for offset in [forward, -forward, sideways, -sideways] {
+        corners.push(Corner { point: @get(i) + offset, fraction: fraction(i), is_crest: true })
+      }
+    }
+
+    return
   }
+
+  for i in 0..sample_count {
+    sample = @get(i)
+    edit crests = corners[first + 4 * i..first + 4 * i + 4]
+    arms = (arm(sample, crests[0], crests[1]), arm(sample, crests[2], crests[3]))
+    (a, b) = widened(widened(arms, forward), sideways)
+    if (a, b) == arms { continue }
+    for k, offset in [a, -a, b, -b] { crests[k].point = sample + offset }
+  }
+}
+
+// A tooth that ran between two opposite crests leaves them lopsided, and the further one counts.
+fn arm(sample: Point, crest: Corner, opposite: Corner) -> Point {
+  longer(crest.point - sample, opposite.point - sample)
+}
+
+fn longer(a: Point, b: Point) -> Point {
+  if a.length_squared() >= b.length_squared() { a } else { b }
+}
+
+// Stretches the ellipse a * cos(t) + b * sin(t) toward a point, until it holds it.
+fn widened(arms: (Point, Point), at: Point) -> (Point, Point) {
+  (a, b) = arms
+
+  // The point is a * shares.x + b * shares.y, divided by a.cross(b).
+  shares = vec2(at.cross(b), a.cross(at))
+  size = shares.length()
+  if size == 0.0 { return (longer(a, at), b) }  // They're all in one line.
+  if size <= a.cross(b).abs() { arms } else { (at, (b * shares.x - a * shares.y) / size) }
 }
 
 // `crossing` is given two nearby points, and says how far from one to the other a stroke's path is.
@@ -98,7 +137,7 @@ inline fn graze(
   for tip in corners {
     foot = points[(tip.fraction / fraction(1)).round().to_int_clamped(0, sample_count - 1)]
     share = crossing(foot, tip.point) else continue
-    return Corner { ..tip, point: foot.mix(tip.point, share) }
+    return Corner { point: foot.mix(tip.point, share), fraction: tip.fraction }
   }
 
   none

@@ -86,7 +86,8 @@ test "a span is only an edge if the waves that it skips are too small to show" (
 }
 
 // Each of a span's corners goes through every later action, so tracing would take time in
-// proportion to the square of the strokes if they all left some.
+// proportion to the square of the strokes if they all left some. A zigzag isn't tried, since its
+// turns run right across the bath.
 test "strokes that pass a span by leave it few corners, however many there are" (seed: u64) {
   var rng = random.new(seed)
   strokes = List.filled_by(1 + rng.below(200), _ => {
@@ -109,4 +110,41 @@ test "strokes that pass a span by leave it few corners, however many there are" 
 
   span = Span { start: vec2(0.0, 0.0), end: vec2(rng.float(), rng.float()), stage: 0, pivot: none }
   expect Tracer(strokes, 1).carry(span) is some(curve) and curve.corners.size <= 32
+}
+
+// Returns the furthest that a span's corners end up from its edge.
+fn worst_corner(combs: [Comb], span: Span) -> F64 {
+  deformations = combs.map(comb => Deformation.of<Int>(:comb(comb)))
+  curve = Tracer(deformations, 1).carry(span) else panic("the strokes are too broad to slip by")
+  (start, end) = (curve.samples.first(), curve.samples.get(7))
+  curve.corners.map(corner => (corner.point - start.mix(end, corner.fraction)).length()).max()
+    else 0.0
+}
+
+test "no stroke's ripple is lost among the others, however they're stretched" (seed: u64) {
+  var rng = random.new(seed)
+  combs = List.filled_by(12, _ => {
+    bearing = 7.0 * rng.float()
+    forward = vec2(bearing.cos(), bearing.sin())
+
+    // It shears all the ink near the span evenly, by up to 3.
+    comb = Comb {
+      through: forward.perpendicular() * 1e12,
+      pull: forward * 8e12 * rng.float(),
+      reach: 1e12,
+    }
+
+    wave = Wave { shape: :smooth, sway: F64(10).pow(-2.0 * rng.float()), wavelength: 1e-3 }
+    if rng.below(3) == 0 { comb } else { Comb { ..comb, wave } }
+  })
+
+  span = Span { start: vec2(0.0, 0.0), end: vec2(1e3, 0.0), stage: 0, pivot: none }
+  together = worst_corner(combs, span)
+  for i, comb in combs {
+    var alone = combs.map(other => Comb { ..other, wave: none })
+    alone[i] = comb
+
+    // An ellipse reaches up to √2 times as far as its arms.
+    expect worst_corner(alone, span) <= 1.5 * together
+  }
 }

@@ -122,7 +122,7 @@ inline fn Weave.straightened(self, point: Point) -> Point { point - @swing_at(po
 
 inline fn Weave.swing_at(self, point: Point) -> Point { @shear.sideways * @swing(@cycles(point)) }
 
-// Where the samples skip waves, the corners are the furthest that a ripple could take the curve.
+// Where the samples skip waves, the crests are the furthest that a ripple could take the curve.
 // They go through the later actions too, so the waves are traced just if they'd show in the end.
 fn Weave.add_corners(self, samples: Samples, edit corners: List<Corner>) {
   var clearance = F64.infinity()
@@ -136,8 +136,11 @@ fn Weave.add_corners(self, samples: Samples, edit corners: List<Corner>) {
   } else {
     @shear.add_corners(samples, edit corners)
     (forward, sideways) = @ripple(clearance)
-    samples.add_to_each_side(edit corners, @forward * (forward * ripple_margin))
-    samples.add_to_each_side(edit corners, @shear.sideways * (sideways * ripple_margin))
+    samples.add_ripple(
+      edit corners,
+      @forward * (forward * ripple_margin),
+      @shear.sideways * (sideways * ripple_margin),
+    )
   }
 }
 
