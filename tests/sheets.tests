@@ -105,6 +105,31 @@ test "a shape that's cut into pieces is one outline, joined along the border" {
   expect area(tips).is_near(2.0 * area(upper), 0.01 * perimeter(upper))
 }
 
+test "a coil's pieces are joined the short way, and not by laps of the sheet" {
+  swirl = Swirl { center: point(0, 0), radius: 10, angle: 19, reach: 0.3 }
+  [shape] = shapes([drop(10, 0, 1, navy), :swirl(swirl)], sheet_of(-5, -3, 11, 3))
+    else panic("there's one drop")
+
+  expect shape.all(at => at.x > 9.0)
+  expect area(shape).is_near(0.197, 0.001)
+
+  var along_border = 0.0
+  for i, start in shape {
+    end = shape[(i + 1) % shape.size]
+    if start.x == 11.0 == end.x or (start.y == end.y and start.y.abs() == 3.0) {
+      along_border += (end - start).length()
+    }
+  }
+
+  expect along_border < 75.0
+}
+
+test "a join takes the longer way if the fill needs it" {
+  shape = shapes([disc], sheet_of(-5, -5, 9, 5))[0]
+  expect shape.has(point(-5, 5)) and shape.has(point(-5, -5))
+  expect area(shape).is_near(139.79, 0.05)
+}
+
 test "a shape that only touches the border keeps the point that touches" {
   sheet = each(sheet_of(10, -20, 20, 20), sheet_of(10, 0, 20, 20), sheet_of(10, -20, 20, 0))
   expect shapes([disc], sheet) == [[point(10, 0)]]
