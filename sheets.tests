@@ -112,3 +112,95 @@ test "rounding can't put a cut point beyond its edge's end" {
   expect start.mix(end, 1.0).y > end.y
   expect at_x(0, start, end) == vec2(0.0, 0.1)
 }
+
+// Returns the fractions of the way along an edge at which it comes onto a sheet and leaves it.
+fn part_on(sheet: Sheet, start: Point, end: Point) -> (F64, F64)? {
+  var first = 0.0, last = 1.0
+  for axis in 0..2 {
+    (from, step) = (start.component(axis), (end - start).component(axis))
+    (low, high) = (sheet.least.component(axis), sheet.greatest.component(axis))
+    first = max(first, min((low - from) / step, (high - from) / step))
+    last = min(last, max((low - from) / step, (high - from) / step))
+  }
+
+  if first <= last { (first, last) } else { none }
+}
+
+// How far it is along the border from the least corner, going from the x axis toward y.
+fn place_on_border(sheet: Sheet, at: Point) -> F64 {
+  (size, offset) = (sheet.greatest - sheet.least, at - sheet.least)
+  is_below_diagonal = offset.cross(size) >= 0.0
+  if is_below_diagonal {
+    offset.x + offset.y
+  } else {
+    2.0 * (size.x + size.y) - offset.x - offset.y
+  }
+}
+
+fn angle_between(start: Point, end: Point) -> F64 { start.cross(end).atan2(start.dot(end)) }
+
+// The length of the shortest outline that has a polygon's parts on the sheet in order, and its
+// fill.
+fn least_length(sheet: Sheet, polygon: [Point]) -> F64 {
+  lap = 2.0 * (sheet.greatest - sheet.least).dot(vec2(1.0, 1.0))
+  parts = edges_of(polygon).filter_map(((start, end)) => {
+    (first, last) = try part_on(sheet, start, end)
+    (start.mix(end, first), start.mix(end, last), is_on(sheet, end))
+  })
+
+  // Going the shorter way turns less than half a turn around the middle.
+  middle = sheet.least.mix(sheet.greatest, 0.5)
+  var length = 0.0, angle = 0.0, joins = List<F64>()
+  for i, (start, end, stays_on) in parts {
+    length += (end - start).length()
+    angle += angle_between(start - middle, end - middle)
+    if stays_on { continue }
+
+    next = parts[(i + 1) % parts.size].0
+    way = place_on_border(sheet, next) - place_on_border(sheet, end)
+    joins.push(way - lap * (way / lap).round())
+    angle += angle_between(end - middle, next - middle)
+  }
+
+  // Each lap that the fill still needs goes wherever it adds least.
+  laps = turns_around(polygon, middle) - (angle / F64(360).to_radians()).round()
+  if joins.is_empty() { joins.push(0) }
+  for _ in 0..laps.abs().to_int_clamped(0, 99) {
+    more = lap.copysign(laps)
+    best = joins.find_min_by(way => (way + more).abs() - way.abs()) else panic("there's a join")
+    joins[best] += more
+  }
+
+  length + joins.sum(way => way.abs())
+}
+
+test "a trimmed polygon is no longer than its points and its fill need" (seed: u64) {
+  var rng = random.new(seed)
+  for _ in 0..30 {
+    (sheet, polygon) = any_trial(edit rng)
+
+    // The plain version's sheet is a hair larger and lopsided, so that nothing meets it exactly.
+    larger = Sheet {
+      least: sheet.least - vec2(1e-9, 2.3e-9),
+      greatest: sheet.greatest + vec2(1.7e-9, 3.7e-9),
+    }
+
+    length = edges_of(sheet.trim(polygon)).sum(((start, end)) => (end - start).length())
+    expect length <= least_length(larger, polygon) + 1e-4
+  }
+}
+
+test "a polygon's points that are on the sheet stay in order" (seed: u64) {
+  var rng = random.new(seed)
+  for _ in 0..30 {
+    (sheet, polygon) = any_trial(edit rng)
+    trimmed = sheet.trim(polygon)
+
+    // The last may have become one with the first.
+    ring = trimmed + trimmed.first_items(1)
+    var place = 0
+    for at in polygon.filter(at => is_on(sheet, at)) {
+      place += ring[place..].find(at) else panic("a point is out of order")
+    }
+  }
+}
