@@ -1,9 +1,7 @@
 # Notes
 
 ## Open questions about the spec
-- **Is a shape that the sheet cuts into several pieces still one outline?** It is, since rule 2 gives
-  each drop exactly one. Its pieces are joined by lines that run along the border and back. They
-  enclose nothing, so a fill doesn't show them, but a pen or a cutter would follow them.
+None.
 
 ## Rules that must always hold
 1. Every point shows exactly one of the inks that I supplied, or the bare bath.
@@ -25,6 +23,8 @@
   can add points. The failure names the first drop at which either total is too large.
 - A drop that misses the sheet keeps its place in the list, as an outline with no points. One that
   only touches the border keeps the points that touch, so an outline can have just one or two.
+- If the fill needs some joins to take the longer way along the border, it's those that add the least
+  length. Trimming keeps the number of times that an outline winds around each point of the sheet.
 - It's the traced polygon that's cut, so ink that reaches onto the sheet by less than the tolerance
   may give no points. An edge along the border has no measured error.
 - A sheet's corners have the limits of coordinates. Its width and height needn't be lengths, and can

@@ -123,7 +123,8 @@ fn main() {
 
 Each shape is cut down to the part that's on the sheet, border included, and runs straight along the
 border where it was cut. There's still one outline for each drop: it has no points if it misses the
-sheet, and if it's cut into pieces, they're joined by lines along the border that enclose nothing.
+sheet, and if it's cut into pieces, they're joined by lines along the border. From where a shape leaves
+the sheet to where it comes back, its outline takes the shorter way, unless the fill needs the longer.
 A sheet moves no ink, and the whole of each drop is still traced, so `max_points` has to cover the
 outlines both before and after they're cut. The demo's SVG is trimmed to its page.
 
@@ -221,4 +222,5 @@ The geometry is tested with worked examples, hard cases, and random patterns aga
 - That trimming adds the right points on the border, so that a shape keeps all of its area that's on
   the sheet. Also that its points stay in order, and that a shape which misses the sheet has no
   points, even if it curls around it.
+- That a trimmed outline runs no further along the border than its fill needs.
 - That the finest tolerance is the number that NOTES.md describes.

@@ -2,6 +2,7 @@
 
 import vectors { vec2 }
 import ./actions { Point, coordinates_fit, is_position }
+import ./repeats { without_repeats }
 
 // A rectangle with its sides along the axes. Its border counts as on it.
 pub data Sheet { least: Point, greatest: Point }
@@ -12,6 +13,10 @@ pub spec fn Sheet.holds(self, at: Point) -> Bool {
 
 pub spec fn Sheet.is_in_line_with_a_side(self, at: Point) -> Bool {
   at.x == @least.x or at.x == @greatest.x or at.y == @least.y or at.y == @greatest.y
+}
+
+spec fn Sheet.is_corner(self, at: Point) -> Bool {
+  (at.x == @least.x or at.x == @greatest.x) and (at.y == @least.y or at.y == @greatest.y)
 }
 
 internal fn Sheet.is_usable(self) -> Bool {
@@ -28,7 +33,7 @@ internal fn Sheet.is_usable(self) -> Bool {
 }
 
 // Returns the part of a polygon that's on the sheet. If that's in several pieces, they're joined by
-// edges that run along the border and back.
+// edges that run along the border.
 internal fn Sheet.trim(self, take polygon: List<Point>) -> List<Point> {
   require @is_usable()
 
@@ -46,14 +51,20 @@ internal fn Sheet.trim(self, take polygon: List<Point>) -> List<Point> {
 
   if polygon.all(at => Side.all.all(side => @is_inside(side, at))) { return polygon }
 
-  // A corner that's one of the polygon's own points is never a stray.
-  corners = [@least, vec2(@greatest.x, @least.y), @greatest, vec2(@least.x, @greatest.y)]
-  added_corners = corners.filter(corner => not polygon.has(corner))
+  var vertices = polygon.map(at => Vertex { at, is_original: true })
+  for side in Side.all {
+    invariant every at in polygon {
+      if @holds(at) { vertices.has(Vertex { at, is_original: true }) }
+    }
 
-  var points = polygon
-  for side in Side.all { points = @cut(side, points) }
-  without_strays(points, added_corners)
+    vertices = @cut(side, vertices)
+  }
+
+  without_repeats(@rejoin(vertices))
 }
+
+// A point of a polygon that's being cut, and whether it was there before any cut.
+data Vertex { at: Point, is_original: Bool = false }
 
 type Side = least_x | greatest_x | least_y | greatest_y
 
@@ -67,35 +78,35 @@ fn Sheet.is_inside(self, side: Side, at: Point) -> Bool {
 }
 
 // Replaces each stretch of a polygon that's beyond one side with a straight edge along that side.
-fn Sheet.cut(self, side: Side, polygon: [Point]) -> List<Point> {
+fn Sheet.cut(self, side: Side, polygon: [Vertex]) -> List<Vertex> {
   require @is_usable()
 
   claim every other: Side {
-    if other == side or every at in polygon { @is_inside(other, at) } {
-      every at in result { @is_inside(other, at) }
+    if other == side or every vertex in polygon { @is_inside(other, vertex.at) } {
+      every vertex in result { @is_inside(other, vertex.at) }
     }
   }
 
-  claim every at in polygon {
-    if @holds(at) { result.has(at) }
+  claim every vertex in polygon {
+    if @holds(vertex.at) { result.has(vertex) }
   }
 
-  claim every at in result {
-    @is_in_line_with_a_side(at) or any original in polygon { identical(original, at) }
+  claim every vertex in result {
+    @is_in_line_with_a_side(vertex.at) or any original in polygon { identical(original, vertex) }
   }
 
-  var points = List<Point>()
-  for i, start in polygon {
-    end = polygon[(i + 1) % polygon.size]
+  var vertices = List<Vertex>()
+  for i, vertex in polygon {
+    (start, end) = (vertex.at, polygon[(i + 1) % polygon.size].at)
     if @is_inside(side, start) {
-      points.push(start)
-      if not @is_inside(side, end) { points.push(@crossing(side, start, end)) }
+      vertices.push(vertex)
+      if not @is_inside(side, end) { vertices.push(Vertex { at: @crossing(side, start, end) }) }
     } else if @is_inside(side, end) {
-      points.push(@crossing(side, end, start))
+      vertices.push(Vertex { at: @crossing(side, end, start) })
     }
   }
 
-  points
+  vertices
 }
 
 // Returns where an edge crosses the line that a side lies on.
@@ -118,42 +129,158 @@ fn at_x(x: F64, start: Point, end: Point) -> Point {
 
 fn transposed(at: Point) -> Point { vec2(at.y, at.x) }
 
-// Cutting flattens what's off the sheet onto its border. So where a polygon curled around the
-// outside, it now runs out to a corner and back, perhaps by way of others. This takes those corners
-// out, and any point that's repeated, as one is if it was on the border already.
-fn without_strays(polygon: [Point], corners: [Point]) -> List<Point> {
+// A point that stays in the outline. If it starts a join, the way to the next is along the border.
+data Stop { at: Point, starts_join: Bool }
+
+// Cutting flattens what's off the sheet onto its border, where it still wanders as it did outside.
+// This replaces each such stretch with a join, and makes the joins as short as the fill allows.
+fn Sheet.rejoin(self, vertices: [Vertex]) -> List<Point> {
+  require @is_usable()
+
   claim every at in result {
-    any original in polygon { identical(original, at) }
+    @is_corner(at) or any vertex in vertices { identical(vertex.at, at) }
   }
 
-  claim every at in polygon {
-    if at == at and not corners.has(at) { result.has(at) }
-  }
-
-  var kept = List<Point>()
-  for next in polygon {
-    while kept is [.., before, last] and is_stray(before, last, next, corners) { _ = kept.pop() }
-    if kept.last() != next { kept.push(next) }
-  }
-
-  // Any that remain are where the last point joins the first.
-  var start = 0, end = kept.size
-  while start < end {
-    ring = kept[start..end]
-    (first, last) = (ring[0], ring[ring.size - 1])
-    if ring.size > 1 and (last == first or is_stray(ring[ring.size - 2], last, first, corners)) {
-      end -= 1
-    } else if is_stray(last, first, ring[1 % ring.size], corners) {
-      start += 1
-    } else {
-      break
+  claim every vertex in vertices {
+    if vertex.is_original {
+      any at in result { identical(vertex.at, at) }
     }
   }
 
-  copy kept[start..end]
+  var stops = List<Stop>(), passed = 0
+  for i, vertex in vertices {
+    invariant -2 * i <= passed <= 2 * i
+    invariant every stop in stops {
+      any earlier in vertices { identical(earlier.at, stop.at) }
+    }
+
+    invariant every earlier in vertices[..i] {
+      if earlier.is_original {
+        any stop in stops { identical(earlier.at, stop.at) }
+      }
+    }
+
+    before = vertices[(i + vertices.size - 1) % vertices.size]
+    after = vertices[(i + 1) % vertices.size]
+    starts_join = @is_flattened(vertex, after)
+    if starts_join { passed += @corners_passed(vertex.at, after.at) }
+    if vertex.is_original or not starts_join or not @is_flattened(before, vertex) {
+      stops.push(Stop { at: vertex.at, starts_join })
+    }
+  }
+
+  // A polygon that never comes onto the sheet may still enclose it.
+  if stops.is_empty() and passed != 0 { stops.push(Stop { at: @least, starts_join: true }) }
+
+  ways = @shortest_ways(stops, passed)
+  var points = List<Point>()
+  for i, stop in stops {
+    invariant every at in points {
+      @is_corner(at) or any done in stops { identical(done.at, at) }
+    }
+
+    invariant every done in stops[..i] {
+      any at in points { identical(done.at, at) }
+    }
+
+    points.push(stop.at)
+    points.append(@corners_on(stop.at, ways[i]))
+  }
+
+  points
 }
 
-// Whether a polygon reaches one of these corners along a side, and leaves along the same side.
-fn is_stray(before: Point, at: Point, after: Point, corners: [Point]) -> Bool {
-  corners.has(at) and (before.x == at.x == after.x or before.y == at.y == after.y)
+// Whether an edge runs along a side, and isn't one of the polygon's own.
+fn Sheet.is_flattened(self, start: Vertex, end: Vertex) -> Bool {
+  (a, b) = (start.at, end.at)
+  not (start.is_original and end.is_original)
+    and ((a.x == b.x and (a.x == @least.x or a.x == @greatest.x))
+      or (a.y == b.y and (a.y == @least.y or a.y == @greatest.y)))
+}
+
+// Returns the way from each stop to the next. A way is the number of corners that it passes, which
+// is negative if it runs from the y axis toward x. The fill stays the same as long as they add up
+// to `passed`, so it doesn't depend on how their lengths are rounded.
+fn Sheet.shortest_ways(self, stops: [Stop], passed: Int) -> List<Int> {
+  require -(1 << 50) <= passed <= 1 << 50
+
+  claim result.size == stops.size
+  claim every way in result { -(1 << 53) <= way <= 1 << 53 }
+
+  var ways = List.filled(stops.size, 0), joins = List<Join>(), owed = passed
+  for index, stop in stops {
+    invariant passed - 4 * index <= owed <= passed + 4 * index
+    invariant every way in ways { -4 <= way <= 4 }
+    invariant joins.size <= index and every join in joins { join.index < index }
+
+    if not stop.starts_join { continue }
+    (start, end) = (stop.at, stops[(index + 1) % stops.size].at)
+    forward = (@last_corner(end) - @last_corner(start)).floor_mod(4)
+    way = if @detour(start, end, forward, lap: -4) < 0.0 { forward - 4 } else { forward }
+    ways[index] = way
+    owed -= way
+    joins.push(Join { index, start, end, way })
+  }
+
+  // What's still owed is whole laps, which go to the joins that they lengthen least. A second lap
+  // costs the same on any of them.
+  joins.sort_by(join => @detour(join.start, join.end, join.way, lap: owed.clamp(-4, 4)))
+  for done, join in joins {
+    invariant -(1 << 52) <= owed <= 1 << 52
+    invariant every way in ways { -4 - 4 * done <= way <= 4 + 4 * done }
+
+    lap = owed.clamp(-4, 4)
+    ways[join.index] += lap
+    owed -= lap
+  }
+
+  if joins.first() is some(join) { ways[join.index] += owed }
+  ways
+}
+
+// A way that goes no more than once around the sheet.
+type ShortWay = Int where -4 <= it <= 4
+
+// `index` is that of the stop which starts it.
+data Join { index: Size, start: Point, end: Point, way: ShortWay }
+
+// Returns how much longer a way gets if a lap is added to it.
+fn Sheet.detour(self, start: Point, end: Point, way: ShortWay, lap: ShortWay) -> F64 {
+  @length_of(start, way + lap, end) - @length_of(start, way, end)
+}
+
+fn Sheet.length_of(self, start: Point, way: Int, end: Point) -> F64 {
+  var length = 0.0, last = start
+  for next in @corners_on(start, way) + [end] {
+    length += (next - last).max_abs_component()
+    last = next
+  }
+
+  length
+}
+
+// Returns the corners that a way passes, in order.
+fn Sheet.corners_on(self, start: Point, way: Int) -> List<Point> {
+  claim if @is_usable() {
+    every at in result { @is_corner(at) }
+  }
+
+  corners = [@least, vec2(@greatest.x, @least.y), @greatest, vec2(@least.x, @greatest.y)]
+  behind = @last_corner(start)
+  List.filled_by(way.abs(), i => {
+    corners[(if way > 0 { behind + 1 + i } else { behind - i }).floor_mod(4)]
+  })
+}
+
+// Returns the way that an edge along one side takes.
+fn Sheet.corners_passed(self, start: Point, end: Point) -> Int {
+  (@last_corner(end) - @last_corner(start) + 1).floor_mod(4) - 1
+}
+
+// Returns the corner that a point of the border is at or has last passed. They're counted from the
+// least, and from the x axis toward y.
+fn Sheet.last_corner(self, at: Point) -> Int {
+  if at.y == @least.y and at.x < @greatest.x { return 0 }
+  if at.x == @greatest.x and at.y < @greatest.y { return 1 }
+  if at.y == @greatest.y and at.x > @least.x { 2 } else { 3 }
 }

@@ -1,7 +1,9 @@
 // Traces a pattern of 400,000 points, and some that use up the default budget of a million. It also
 // trims one that nearly does.
 
-import marbling { Action, Bath, Comb, Drop, OutlineError, Sheet, Swirl, Wave, WaveShape, point }
+import marbling {
+  Action, Bath, Comb, Drop, OutlineError, Point, Sheet, Swirl, Wave, WaveShape, point,
+}
 import random
 
 fn sprinkled(count: Size) -> List<Action<Int>> {
@@ -23,8 +25,14 @@ fn trace_many_drops() {
   Console.print("100 drops took {outlines.sum(outline => outline.points.size)} points")
 }
 
-// This drop is wound around the origin thousands of times, so a sheet there has as many stray
-// corners to lose.
+fn area(polygon: [Point]) -> F64 {
+  var twice = 0.0
+  for i, start in polygon { twice += start.cross(polygon[(i + 1) % polygon.size]) }
+  twice / 2.0
+}
+
+// This drop is wound around the origin thousands of times, so a sheet there has as many laps
+// to lose.
 fn trim_a_long_coil() {
   bath = Bath<Int>.of([
     :drop(Drop { center: point(10, 0), radius: 1, ink: 0 }),
@@ -39,6 +47,12 @@ fn trim_a_long_coil() {
   if half.filter(at => at.x != 0.0) != whole.filter(at => at.x > 0.0) {
     panic("the points on the sheet should be kept, in order, and no others")
   }
+
+  // The coil crosses the middle of this sheet, so its inner strands have their shorter way on one
+  // side and its outer ones on the other. The fill needs thousands of them to take the longer.
+  band = bath.outlines(1, sheet: Sheet { least: point(0, -3), greatest: point(20, 3) })[0].points
+  tight = bath.outlines(1, sheet: Sheet { least: point(5, -3), greatest: point(11, 3) })[0].points
+  if not area(band).is_near(area(tight), 1e-6) { panic("these sheets hold the same ink") }
 
   Console.print("a coil of {whole.size} points was trimmed to {half.size}")
 }
