@@ -3,7 +3,7 @@ import math { pi }
 import random
 import ./helpers { drop, stylus }
 import ./model { any_actions, any_stroke, between, from_polar, moved_by_all, straight_or_waved }
-import ./polygons { area, perimeter, point_count }
+import ./polygons { area, has_edge_of_no_length, perimeter, point_count }
 
 test "a bath with no drops has no outlines, and needs no points" {
   expect Bath.of([stylus(0, 1, 1)]).outlines(0.01, max_points: 0).is_empty()
@@ -113,6 +113,20 @@ test "a tolerance that can't be met is refused" {
 test "a drop that's smaller than the gap between floats still has an outline" {
   outlines = Bath.of([drop(1, 1, 1e-30, 7)]).outlines(0.01)
   expect outlines[0].points == List.filled(4, point(1, 1))
+}
+
+// The swirl turns the first drop's rim onto the spot where the second lands.
+const landing_on_a_turned_rim: List<Action<Int>> = [
+  drop(-1, 0, 4, 0),
+  :swirl(Swirl { center: point(2, 0), radius: 1, angle: pi, reach: 1 }),
+  drop(1, 0, 5, 1),
+]
+
+test "an outline doesn't repeat its first point where a drop lands on it" {
+  bath = Bath.of(landing_on_a_turned_rim)
+  [first, second] = bath.outlines(each(0.1, 0.01)) else panic("there are two drops")
+  expect not has_edge_of_no_length(first.points) and not has_edge_of_no_length(second.points)
+  expect area(bath.outlines(0.01)[1].points).is_near(78.54, 0.4)
 }
 
 fn pattern_at_scale(unit: F64) -> Bath<Int> {

@@ -17,6 +17,14 @@ pub fn perimeter(polygon: [Point]) -> F64 {
   length
 }
 
+pub fn has_edge_of_no_length(polygon: [Point]) -> Bool {
+  for i, start in polygon {
+    if start == polygon[(i + 1) % polygon.size] { return true }
+  }
+
+  false
+}
+
 pub fn distance_to_edge(polygon: [Point], at: Point) -> F64 {
   var least = F64.infinity()
   for i in 0..polygon.size { least = min(least, distance_to_one_edge(polygon, i, at)) }
