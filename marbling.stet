@@ -8,6 +8,7 @@ must only panic explicitly
 import vectors { vec2 }
 import ./actions
 import ./deformations { Deformation, carried, deformations_of, stand_for }
+import ./repeats { has_no_repeats }
 import ./sheets
 import ./tracing { Tracer }
 
@@ -182,6 +183,11 @@ pub fn Bath.outlines<Ink: Copy>(
   claim if succeeds { result.sum(outline => outline.points.size) <= max_points }
   claim if succeeds and sheet is none {
     every outline in result { outline.points.size >= 4 }
+  }
+
+  // No edge has zero length, unless that leaves the outline with fewer than four different points.
+  claim if succeeds {
+    every outline in result { outline.points.size <= 4 or has_no_repeats(outline.points) }
   }
 
   // No edge has a measured error above the tolerance.

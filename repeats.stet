@@ -2,6 +2,11 @@
 
 import ./actions { Point }
 
+// Whether no two points in a row are the same, counting the last and the first.
+pub spec fn has_no_repeats(polygon: [Point]) -> Bool {
+  every i, at in polygon { at != polygon[if i + 1 == polygon.size { 0 } else { i + 1 }] }
+}
+
 // Keeps one of each run of equal points, counting the last point as just before the first.
 pub fn without_repeats(polygon: [Point]) -> List<Point> {
   claim every at in result {

@@ -1,8 +1,10 @@
-import marbling { Action, Bath, Comb, OutlineError, Swirl, point }
+import marbling { Action, Bath, Comb, OutlineError, Sheet, Swirl, point }
 import math { pi }
 import random
 import ./helpers { drop, stylus }
-import ./model { any_actions, any_stroke, between, from_polar, moved_by_all, straight_or_waved }
+import ./model {
+  any_actions, any_point, any_stroke, between, from_polar, moved_by_all, straight_or_waved,
+}
 import ./polygons { area, has_edge_of_no_length, perimeter, point_count }
 
 test "a bath with no drops has no outlines, and needs no points" {
@@ -127,6 +129,32 @@ test "an outline doesn't repeat its first point where a drop lands on it" {
   [first, second] = bath.outlines(each(0.1, 0.01)) else panic("there are two drops")
   expect not has_edge_of_no_length(first.points) and not has_edge_of_no_length(second.points)
   expect area(bath.outlines(0.01)[1].points).is_near(78.54, 0.4)
+}
+
+// A swirl turns a point of the first drop's rim to within rounding of the second's center. The rim
+// is split down to single floats there, and the second drop squeezes those together.
+fn landing_on_any_rim(edit rng: random.Rng) -> Bath<Int> {
+  (center, radius) = (any_point(edit rng).map(F64.round), F64(1 + rng.below(5)))
+  on_rim = center + from_polar(point(0, 0), radius, pi / 2.0 * F64(rng.below(4))).map(F64.round)
+  pivot = on_rim + any_point(edit rng).map(F64.round)
+  angle = pi / 2.0 * F64(1 + rng.below(4))
+  swirl = Swirl { center: pivot, radius: (on_rim - pivot).length(), angle, reach: 1 }
+  landing = Bath<Int>.of([:swirl(swirl)]).carry(on_rim).map(F64.round)
+  Bath.of([
+    drop(center.x, center.y, radius, 0),
+    :swirl(swirl),
+    drop(landing.x, landing.y, F64(1 + rng.below(9)), 1),
+  ])
+}
+
+test "no edge has zero length, wherever a drop lands on a rim" (seed: u64) {
+  var rng = random.new(seed)
+  sheet: Sheet? = each(none, Sheet { least: point(-7, -7), greatest: point(7, 7) })
+  for _ in 0..10 {
+    for outline in landing_on_any_rim(edit rng).outlines(0.1, sheet: sheet) {
+      expect outline.points.size == 1 or not has_edge_of_no_length(outline.points)
+    }
+  }
 }
 
 fn pattern_at_scale(unit: F64) -> Bath<Int> {
