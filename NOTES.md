@@ -15,12 +15,16 @@ None.
    close to an edge, or off the sheet if I named one.
 7. Ink that's under a tooth stays on that tooth's path.
 8. No point that I get for a sheet lies off it, not even by rounding.
+9. No edge has zero length, in an outline that has four or more different points.
 
 ## Other rules
 - When the budget runs out, `outlines` fails and returns nothing, since a coarse outline would be
   mistaken for a good one.
 - With a sheet, the budget has to cover the outlines both before and after they're cut, since a cut
   can add points. The failure names the first drop at which either total is too large.
+- A point that rounding repeats is taken out, and doesn't count toward the budget. But `outlines` also
+  runs out of points if there are more such repeats than the whole budget, so that it always ends.
+- An untrimmed outline with fewer than four different points may repeat one, so that it has four.
 - A drop that misses the sheet keeps its place in the list, as an outline with no points. One that
   only touches the border keeps the points that touch, so an outline can have just one or two.
 - If the fill needs some joins to take the longer way along the border, it's those that add the least
@@ -57,7 +61,7 @@ None.
   tolerance, so a swirl of very many turns or a comb of very many teeth can use up the budget.
 - Every wave that could show in an outline is traced, even if only a later action makes it show.
   Waves that stay far below the tolerance aren't, unless their teeth weave across the outline.
-- An outline's points run from the x axis toward y, and its first point isn't repeated at the end.
+- An outline's points run from the x axis toward y, and its last point joins its first.
 - Indexes, in failures and in `origin`, count all the actions from 0, and not just the drops.
 - A drop's bad radius and a swirl's are both refused as `:radius`, with the same message.
 - A new version may add a case or a field to a type, so a program that lists all of a type's parts

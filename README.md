@@ -190,6 +190,8 @@ arithmetic that moves a point, rounding and all, so they don't say that the pict
 - With no sheet, each outline has at least four points. Every edge, including the one that closes
   the outline, is within the tolerance where it's measured: at six places, and at the corners that
   were found.
+- With or without a sheet, no two points in a row are the same, counting the last and the first,
+  unless the outline has fewer than four different points.
 - With a sheet, no point lies off it, even by rounding. Each point of the untrimmed outline that's
   on the sheet is kept, and any new point is exactly on the border. An outline whose points are all
   on the sheet comes back exactly as it was.
@@ -197,7 +199,8 @@ arithmetic that moves a point, rounding and all, so they don't say that the pict
   whatever the tolerance. Any other sheet leaves the finest tolerance as it is.
 - You never get more than `max_points` points, and the points that you get don't depend on it.
 - `outlines` fails only for a bad sheet, a tolerance below the finest, or outlines that have more
-  than `max_points` points before or after they're trimmed. `:tolerance_too_fine` gives the least
+  than `max_points` points before or after they're trimmed. Points that rounding repeated are taken
+  out and don't count, unless there are more than `max_points` of those alone. `:tolerance_too_fine` gives the least
   tolerance that isn't too fine, and `:out_of_points` names the first drop that doesn't fit.
 - `ink_at` and `outlines` always end, given the time and memory, and never panic.
 

@@ -8,7 +8,7 @@ must only panic explicitly
 import vectors { vec2 }
 import ./actions
 import ./deformations { Deformation, carried, deformations_of, stand_for }
-import ./repeats { has_no_repeats }
+import ./repeats { has_no_repeats, has_only_edges_of, tidied }
 import ./sheets
 import ./tracing { Tracer }
 
@@ -185,7 +185,7 @@ pub fn Bath.outlines<Ink: Copy>(
     every outline in result { outline.points.size >= 4 }
   }
 
-  // No edge has zero length, unless that leaves the outline with fewer than four different points.
+  // No edge has zero length, in an outline that has four or more different points.
   claim if succeeds {
     every outline in result { outline.points.size <= 4 or has_no_repeats(outline.points) }
   }
@@ -243,9 +243,11 @@ pub fn Bath.outlines<Ink: Copy>(
   var outlines = List<Outline<Ink>>()
 
   // A cut can add points as well as remove them, so they're counted both before and after it.
-  var room_to_trace = max_points, room = max_points
+  // Repeats are taken out, so they don't count, but they need a limit too or tracing might not end.
+  var room_to_trace = max_points, room = max_points, spare = max_points
   for index, action in @actions {
     invariant room_to_trace == max_points - @points_needed(index, tolerance)
+    invariant spare == max_points - @repeats_dropped(index, tolerance)
     invariant room == max_points - @points_kept(index, tolerance, sheet)
     invariant room == max_points - outlines.sum(outline => outline.points.size)
     invariant outlines.size == dropped_inks(@actions[..index]).size
@@ -254,10 +256,14 @@ pub fn Bath.outlines<Ink: Copy>(
     }
 
     :drop(drop) = action else continue
-    whole =
-      tracer.trace(index, drop.center, drop.radius, room_to_trace) else fail :out_of_points(index)
+    traced = tracer.trace(index, drop.center, drop.radius, room_to_trace, spare)
+      else fail :out_of_points(index)
 
+    whole = tidied(traced)
+    repeats = traced.size - whole.size
+    if whole.size > room_to_trace or repeats > spare { fail :out_of_points(index) }
     room_to_trace -= whole.size
+    spare -= repeats
     points = if sheet is some(paper) { paper.trim(whole) } else { whole }
     prove identical(points, @shape(index, tolerance, sheet))
     prove @points_kept(index + 1, tolerance, sheet)
@@ -281,13 +287,21 @@ pub spec fn Bath.is_outlined<Ink: Copy>(
   some(:drop(drop)) = @actions.get(index) else return true
   outline = outlines.get(dropped_inks(@actions[..index]).size) else return false
   tracer = Tracer(@deformations, tolerance)
-  tracer.is_accurate(outline.points, tracer.edges(index, drop.center, drop.radius))
+  traced = tracer.polygon(index, drop.center, drop.radius)
+  tracer.is_accurate(traced, tracer.edges(index, drop.center, drop.radius))
+    and has_only_edges_of(outline.points, traced)
 }
 
 // How many points the outlines of the first `count` actions have, whatever the budget.
 pub spec fn Bath.points_needed(self, count: Int, tolerance: F64) -> Int {
+  range_list(0, count).sum(index => @shape(index, tolerance, none).size)
+}
+
+// How many repeated points are taken out of them.
+pub spec fn Bath.repeats_dropped(self, count: Int, tolerance: F64) -> Int {
   range_list(0, count).sum(index => if @actions.get(index) is some(:drop(drop)) {
     Tracer(@deformations, tolerance).edges(index, drop.center, drop.radius).size
+      - @shape(index, tolerance, none).size
   } else {
     0
   })
@@ -302,20 +316,19 @@ pub spec fn Bath.points_kept(self, count: Int, tolerance: F64, sheet: Sheet?) ->
 
 // The least budget that's enough for them.
 pub spec fn Bath.budget_needed(self, count: Int, tolerance: F64, sheet: Sheet?) -> Int {
-  max(@points_needed(count, tolerance), @points_kept(count, tolerance, sheet))
+  points = max(@points_needed(count, tolerance), @points_kept(count, tolerance, sheet))
+  max(points, @repeats_dropped(count, tolerance))
 }
 
 // The points that the action at this index gives, whatever the budget.
 pub spec fn Bath.shape(self, index: Int, tolerance: F64, sheet: Sheet?) -> [Point] {
   some(:drop(drop)) = @actions.get(index) else return []
-  whole = Tracer(@deformations, tolerance).polygon(index, drop.center, drop.radius)
+  traced = Tracer(@deformations, tolerance).polygon(index, drop.center, drop.radius)
 
   // No list that a program holds can be longer than this.
-  if sheet is some(paper) and paper.is_usable() and whole.size <= 1 << 48 {
-    paper.trim(whole)
-  } else {
-    whole
-  }
+  if traced.size > 1 << 48 { return traced }
+  whole = tidied(traced)
+  if sheet is some(paper) and paper.is_usable() { paper.trim(whole) } else { whole }
 }
 
 // The drops' inks, in order.

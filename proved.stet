@@ -37,7 +37,8 @@ pub proof fn no_sway_is_no_wave(comb: Comb) {
   )
 }
 
-// If some budget is enough, another is too just when it covers the points that were returned.
+// If some budget is enough, another is too just when it covers the points that were returned, and
+// is no less than the repeats that were taken out of them.
 pub proof fn a_budget_is_enough_if_the_points_fit(
   bath: Bath<Int>,
   tolerance: F64,
@@ -46,7 +47,8 @@ pub proof fn a_budget_is_enough_if_the_points_fit(
 ) {
   claim if bath.outlines(tolerance, ample) returns outlines {
     (inks_of(bath, tolerance, budget) is not none)
-      == (outlines.sum(outline => outline.points.size) <= budget)
+      == (outlines.sum(outline => outline.points.size) <= budget
+        and bath.repeats_dropped(bath.actions.size, tolerance) <= budget)
   }
 }
 

@@ -2,7 +2,7 @@
 
 import vectors { vec2 }
 import ./actions { Point, coordinates_fit, is_position }
-import ./repeats { without_repeats }
+import ./repeats { has_no_repeats, without_repeats }
 
 // A rectangle with its sides along the axes. Its border counts as on it.
 pub data Sheet { least: Point, greatest: Point }
@@ -40,6 +40,7 @@ internal fn Sheet.trim(self, take polygon: List<Point>) -> List<Point> {
   claim never panics
   claim terminates
   claim every at in result { @holds(at) }
+  claim identical(result, old polygon) or result.size <= 1 or has_no_repeats(result)
   claim if every at in old polygon { @holds(at) } { identical(result, old polygon) }
 
   // No point that's on the sheet is lost, and any new one is exactly on the border.

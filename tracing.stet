@@ -4,6 +4,7 @@
 import vectors { vec2 }
 import ./actions { Point }
 import ./deformations { Deformation, carried }
+import ./repeats { dedup_only_grows }
 import ./samples { Corner, Curve, Samples, is_close, sample_count }
 
 pub type Tracer {
@@ -37,24 +38,36 @@ fn grain_of(deformations: [Deformation]) -> F64 {
   extent * grain_per_extent
 }
 
-// Returns the outline of the drop at this index, or none if that takes more than `room` points.
-pub fn Tracer.trace(self, index: Size, center: Point, radius: F64, room: Size) -> List<Point>? {
+// Returns the outline of the drop at this index, in which rounding may have repeated some points.
+// It gives up once that's sure to take more than `room` points, or more than `spare` repeats.
+pub fn Tracer.trace(
+  self,
+  index: Size,
+  center: Point,
+  radius: F64,
+  room: Size,
+  spare: Size,
+) -> List<Point>? {
   require index < @deformations.size
 
   spec edges = @edges(index, center, radius)
 
-  claim if result is some(outline) { 4 <= outline.size <= room }
-  claim (result is none) == (edges.size > room)
+  claim if result is some(outline) { 4 <= outline.size <= room + spare }
+  claim if result is none {
+    edges.size > room + spare or @polygon(index, center, radius).deduped().size - 1 > room
+  }
+
   claim if result is some(outline) { outline.size == edges.size and @is_accurate(outline, edges) }
   claim if result is some(outline) { identical(outline, @polygon(index, center, radius)) }
 
-  var points = List<Point>()
+  var points = List<Point>(), repeats = 0
 
   // The last of these is the next along the outline. Each will add at least one point.
   var pending = quarters(index + 1, center, radius).reversed()
 
   while pending.size > 0 {
-    invariant points.size + pending.size >= 4 and points.size <= room
+    invariant points.size + pending.size >= 4 and points.size <= room + spare
+    invariant points.size - repeats == points.deduped().size
     invariant every waiting in pending { waiting.stage <= @deformations.size }
     invariant points.size <= edges.size
     invariant identical(edges[points.size..], @refined(pending, any_budget - points.size))
@@ -62,17 +75,30 @@ pub fn Tracer.trace(self, index: Size, center: Point, radius: F64, room: Size) -
       identical(point, @start_of(edges[i])) and @is_edge(edges[i])
     }
 
-    decreases (room - points.size, room + 1 - pending.size)
+    decreases (room + spare - points.size, room + spare + 1 - pending.size)
 
-    if points.size + pending.size > room { return none }
+    if points.size + pending.size > room + spare { return none }
+
+    // The last point may yet turn out to repeat the first.
+    if points.size - repeats - 1 > room {
+      prove identical(points, @polygon(index, center, radius)[..points.size])
+      proof dedup_only_grows(@polygon(index, center, radius), points.size)
+      return none
+    }
+
     span = @advance(pending.remove(pending.size - 1))
     if @carry(span) is some(curve) and curve.is_straight(@tolerance) {
+      if points.last() == curve.samples.first() { repeats += 1 }
       points.push(curve.samples.first())
     } else {
       middle = span.at(0.5)
       pending.push(Span { ..span, start: middle })
       pending.push(Span { ..span, end: middle })
     }
+  }
+
+  prove every span in edges { @stands_in(@start_of(span), @end_of(span), span) } by {
+    @edge_stands_in(span)
   }
 
   points
@@ -218,8 +244,8 @@ spec fn Tracer.start_of(self, span: Span) -> Point {
 
 spec fn Tracer.end_of(self, span: Span) -> Point { carried(@deformations, span.stage, span.end) }
 
-// No budget is larger than this.
-const any_budget = 1 << 56
+// No budget is larger than this, even with its repeats.
+const any_budget = 1 << 57
 
 // The spans that become the edges of a drop's outline, whatever the budget.
 pub spec fn Tracer.edges(self, index: Size, center: Point, radius: F64) -> [Span] {
@@ -299,4 +325,10 @@ spec fn Tracer.stands_in(self, start: Point, end: Point, span: Span) -> Bool {
     and every corner in curve.corners {
       is_close(corner.point, start.mix(end, corner.fraction), @tolerance)
     }
+}
+
+proof fn Tracer.edge_stands_in(self, span: Span) {
+  require @is_edge(span)
+
+  claim @stands_in(@start_of(span), @end_of(span), span)
 }

@@ -131,6 +131,13 @@ test "an outline doesn't repeat its first point where a drop lands on it" {
   expect area(bath.outlines(0.01)[1].points).is_near(78.54, 0.4)
 }
 
+test "a repeated point that's taken out doesn't count toward the budget" {
+  bath = Bath.of(landing_on_a_turned_rim)
+  outlines = bath.outlines(0.1)
+  expect bath.outlines(0.1, max_points: point_count(outlines)) == outlines
+  expect bath.outlines(0.1, max_points: point_count(outlines) - 1) fails :out_of_points(2)
+}
+
 // A swirl turns a point of the first drop's rim to within rounding of the second's center. The rim
 // is split down to single floats there, and the second drop squeezes those together.
 fn landing_on_any_rim(edit rng: random.Rng) -> Bath<Int> {

@@ -52,6 +52,11 @@ test "the first of a long row of drops is stretched around all the others" {
   expect area(first).is_near(F64(count) * pi, 0.05 * perimeter(first))
 }
 
+test "a row of 250 drops, each on the last one's rim, fits the default budget" {
+  set_time_limit(120s)
+  expect Bath.of(List.filled_by(250, i => drop(0, 10.0 * F64(i), 10, i))).outlines(0.1).size == 250
+}
+
 fn first_outline(actions: [Action<Int>]) -> List<Point> {
   Bath.of(actions).outlines(tolerance)[0].points
 }
