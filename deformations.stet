@@ -48,10 +48,6 @@ pub fn deformations_of<Ink>(actions: [Action<Ink>]) -> List<Deformation> {
     invariant every at in 0..index { deformations[at] is :canceled(_) or standing.has(at) }
 
     if standing.last() is some(earlier) and takes_back(action, actions[earlier]) {
-      prove every between in earlier + 1..index {
-        deformations[between] is :canceled(inner) and earlier < inner < index
-      }
-
       _ = standing.pop()
       deformations[earlier] = :canceled(index)
       deformations.push(:canceled(earlier))

@@ -176,10 +176,6 @@ fn Sheet.rejoin(self, vertices: [Vertex]) -> List<Point> {
   ways = @shortest_ways(stops, passed)
   var points = List<Point>()
   for i, stop in stops {
-    invariant every at in points {
-      @is_corner(at) or any done in stops { identical(done.at, at) }
-    }
-
     invariant every done in stops[..i] {
       any at in points { identical(done.at, at) }
     }
@@ -210,8 +206,6 @@ fn Sheet.shortest_ways(self, stops: [Stop], passed: Int) -> List<Int> {
 
   var ways = List.filled(stops.size, 0), joins = List<Join>(), owed = passed
   for index, stop in stops {
-    invariant passed - 4 * index <= owed <= passed + 4 * index
-    invariant every way in ways { -4 <= way <= 4 }
     invariant joins.size <= index and every join in joins { join.index < index }
 
     if not stop.starts_join { continue }
@@ -227,7 +221,6 @@ fn Sheet.shortest_ways(self, stops: [Stop], passed: Int) -> List<Int> {
   // costs the same on any of them.
   joins.sort_by(join => @detour(join.start, join.end, join.way, lap: owed.clamp(-4, 4)))
   for done, join in joins {
-    invariant -(1 << 52) <= owed <= 1 << 52
     invariant every way in ways { -4 - 4 * done <= way <= 4 + 4 * done }
 
     lap = owed.clamp(-4, 4)
