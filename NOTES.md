@@ -22,13 +22,15 @@ None.
   mistaken for a good one.
 - With a sheet, the budget has to cover the outlines both before and after they're cut, since a cut
   can add points. The failure names the first drop at which either total is too large.
-- A point that rounding repeats is taken out, and doesn't count toward the budget. But `outlines` also
-  runs out of points if there are more such repeats than the whole budget, so that it always ends.
+- A point that rounding repeats is taken out, and doesn't count toward the budget. But `outlines`
+  also runs out of points if there are more such repeats than the whole budget, so that it always
+  ends.
 - An untrimmed outline with fewer than four different points may repeat one, so that it has four.
 - A drop that misses the sheet keeps its place in the list, as an outline with no points. One that
   only touches the border keeps the points that touch, so an outline can have just one or two.
-- If the fill needs some joins to take the longer way along the border, it's those that add the least
-  length. Trimming keeps the number of times that an outline winds around each point of the sheet.
+- If the fill needs some joins to take the longer way along the border, it's those that add the
+  least length. Trimming keeps the number of times that an outline winds around each point of the
+  sheet.
 - It's the traced polygon that's cut, so ink that reaches onto the sheet by less than the tolerance
   may give no points. An edge along the border has no measured error.
 - A sheet's corners have the limits of coordinates. Its width and height needn't be lengths, and can
@@ -36,8 +38,8 @@ None.
 - A stroke fades exponentially, by the formulas in README.md.
 - The tolerance bounds the error at the measured places, and not along the whole edge.
 - A stroke that's taken back, as README.md describes, doesn't count toward the finest tolerance, and
-  its teeth and turns aren't traced. It and its reverse keep their indexes, and a `carry` that starts
-  between them is moved by the reverse.
+  its teeth and turns aren't traced. It and its reverse keep their indexes, and a `carry` that
+  starts between them is moved by the reverse.
 - The finest tolerance only counts the steepest stroke, since the product of them all would refuse
   ordinary patterns.
 - A point that's exactly on a drop's rim has that drop's ink.

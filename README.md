@@ -45,11 +45,12 @@ A Comb's or a Swirl's `reversed()` is the stroke that undoes it.
 Draw the `reversed()` of your last strokes, last first, and every call skips both the strokes and
 their reverses. So the ink is exactly where it was, however steep they were.
 
-**That's the only guard against a pile of steep strokes.** It needs each stroke's exact reverse, with
-nothing between the two but other strokes that were taken back. If you undo a pile in another way,
-such as in half steps or after a drop, it's all worked out, and each stroke can magnify rounding by
-about its pull over its reach. Once those multiply to some 1e11 on one spot, as for eight crossing
-strokes of 30 reaches or four of 1,000, an outline can have a spike, and you aren't told.
+**That's the only guard against a pile of steep strokes.** It needs each stroke's exact reverse,
+with nothing between the two but other strokes that were taken back. If you undo a pile in another
+way, such as in half steps or after a drop, it's all worked out, and each stroke can magnify
+rounding by about its pull over its reach. Once those multiply to some 1e11 on one spot, as for
+eight crossing strokes of 30 reaches or four of 1,000, an outline can have a spike, and you aren't
+told.
 
 ## Waves
 Give a comb a `Wave { shape, sway, wavelength, phase = 0 }`, and it swings from side to side as it's
@@ -123,10 +124,10 @@ fn main() {
 
 Each shape is cut down to the part that's on the sheet, border included, and runs straight along the
 border where it was cut. There's still one outline for each drop: it has no points if it misses the
-sheet, and if it's cut into pieces, they're joined by lines along the border. From where a shape leaves
-the sheet to where it comes back, its outline takes the shorter way, unless the fill needs the longer.
-A sheet moves no ink, and the whole of each drop is still traced, so `max_points` has to cover the
-outlines both before and after they're cut. The demo's SVG is trimmed to its page.
+sheet, and if it's cut into pieces, they're joined by lines along the border. From where a shape
+leaves the sheet to where it comes back, its outline takes the shorter way, unless the fill needs
+the longer. A sheet moves no ink, and the whole of each drop is still traced, so `max_points` has to
+cover the outlines both before and after they're cut. The demo's SVG is trimmed to its page.
 
 ## Calls
 | Call | What it does |
@@ -200,8 +201,9 @@ arithmetic that moves a point, rounding and all, so they don't say that the pict
 - You never get more than `max_points` points, and the points that you get don't depend on it.
 - `outlines` fails only for a bad sheet, a tolerance below the finest, or outlines that have more
   than `max_points` points before or after they're trimmed. Points that rounding repeated are taken
-  out and don't count, unless there are more than `max_points` of those alone. `:tolerance_too_fine` gives the least
-  tolerance that isn't too fine, and `:out_of_points` names the first drop that doesn't fit.
+  out and don't count, unless there are more than `max_points` of those alone. `:tolerance_too_fine`
+  gives the least tolerance that isn't too fine, and `:out_of_points` names the first drop that
+  doesn't fit.
 - `ink_at` and `outlines` always end, given the time and memory, and never panic.
 
 ## What's only tested
