@@ -179,10 +179,11 @@ test "a trimmed polygon is no longer than its points and its fill need" (seed: u
   for _ in 0..30 {
     (sheet, polygon) = any_trial(edit rng)
 
-    // The plain version's sheet is a hair larger and lopsided, so that nothing meets it exactly.
+    // The plain version's sheet is a hair larger and lopsided, so that no edge on the grid runs
+    // exactly through its middle or a corner.
     larger = Sheet {
       least: sheet.least - vec2(1e-9, 2.3e-9),
-      greatest: sheet.greatest + vec2(1.7e-9, 3.7e-9),
+      greatest: sheet.greatest + vec2(1.7e-9, 3.449e-9),
     }
 
     length = edges_of(sheet.trim(polygon)).sum(((start, end)) => (end - start).length())
