@@ -85,6 +85,16 @@ test "a span is only an edge if the waves that it skips are too small to show" (
   if worst > 1e-12 { expect not curve.is_straight(worst / 1.2) }
 }
 
+test "a skipped wave that reaches a later tooth is measured with all of that tooth's pull" {
+  wave = Wave { shape: :zigzag, sway: 0.00576087, wavelength: 0.1, phase: 0.722397 }
+  wavy = Comb { through: vec2(0.0, 0.00646237), pull: vec2(0.05, 0.0), reach: 0.00421275, wave }
+  beside = Comb { through: vec2(0.0, -1e-3), pull: vec2(3.0, 0.0), reach: 1e-3 }
+  span = Span { start: vec2(0.0, 0.0), end: vec2(0.7, 0.0), stage: 0, pivot: none }
+
+  // The true edge strays by 2.68.
+  expect worst_corner([wavy, beside], span) >= 2.68
+}
+
 // Each of a span's corners goes through every later action, so tracing would take time in
 // proportion to the square of the strokes if they all left some. A zigzag isn't tried, since its
 // turns run right across the bath.
