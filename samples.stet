@@ -137,7 +137,11 @@ inline fn graze(
   for tip in corners {
     foot = points[(tip.fraction / fraction(1)).round().to_int_clamped(0, sample_count - 1)]
     share = crossing(foot, tip.point) else continue
-    return Corner { point: foot.mix(tip.point, share), fraction: tip.fraction }
+    reached = foot.mix(tip.point, share)
+
+    // A crest is much further out than its ripple, and that could hide some of the stroke's pull.
+    point = if tip.is_crest { grazed(foot, reached) } else { reached }
+    return Corner { point, fraction: tip.fraction }
   }
 
   none
