@@ -145,7 +145,7 @@ between them. It only spans whole waves if their ripple ends up far below the to
 those places the error can be a little more: the tests allow 1.2 times the tolerance. Outlines that
 lie closer together than that may cross. Steep strokes that are piled on one spot can magnify
 rounding by much more, unless they're taken back. NOTES.md gives the finest tolerance, which a steep
-wave raises.
+wave raises. A swirl of very many turns or a comb of very many teeth can use up the budget.
 
 ## Time
 `ink_at` takes time in proportion to the number of actions, and `outlines` to that times the number
