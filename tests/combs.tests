@@ -21,6 +21,12 @@ test "the teeth are centered on the comb, and each moves ink by the whole pull" 
   expect lift(rake, each(-3.0, 5.0)).is_near(0.406005849709838, 1e-12)
 }
 
+test "two teeth's pulls blend between them, and only the nearer pulls outside them" {
+  fork = Comb { through: point(0, 0), pull: point(0, 3), reach: 1, teeth: 2, spacing: 2 }
+  (x, y) = each((0.0, 1.944163), (0.5, 2.192288), (1.0, 3.0), (2.0, 1.103638))
+  expect is_near(combed(fork, point(x, 0)), point(x, y), 1e-6)
+}
+
 test "the shift falls all the way from a tooth to the middle of the gap" {
   comb = Comb { ..rake, reach: each(0.05, 0.5, 50.0) }
   for step in 0..100 {

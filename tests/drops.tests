@@ -65,3 +65,10 @@ test "ink can be borrowed, or impossible to copy" {
   owned = Bath<Pigment>.of([:drop(Drop { center: point(0, 0), radius: 1, ink })])
   expect owned.ink_at(point(0, 0))?.name == "ochre"
 }
+
+test "an ink of none can be told from the bare bath" {
+  bath = Bath<Int?>.of([:drop(Drop { center: point(0, 0), radius: 1, ink: none })])
+  expect bath.ink_at(point(0, 0)) is some(none)
+  expect bath.ink_at(point(2, 0)) is none
+  expect bath.outlines(0.01) is [outline] and outline.ink is none
+}

@@ -135,6 +135,15 @@ test "a shape that only touches the border keeps the point that touches" {
   expect shapes([disc], sheet) == [[point(10, 0)]]
 }
 
+test "ink that reaches onto the sheet by less than the tolerance can give no points" {
+  (bath, sheet) = (Bath.of([disc]), sheet_of(6, 6, 20, 20))
+  expect bath.outlines(5, sheet: sheet).map(outline => outline.points.size) == [0]
+  expect bath.ink_at(point(6.5, 6.5)) == navy
+
+  [shape] = shapes([disc], sheet) else panic("there's one drop")
+  expect shape.has(point(6, 6)) and area(shape).is_near(2.19, 0.02)
+}
+
 test "a bad sheet is refused before the tolerance or the budget is looked at" {
   beyond = F64.from_bits(F64(1e50).bits() + 1)
   sheet = each(

@@ -1,8 +1,8 @@
 // Strokes that are taken back, by drawing their reverses from last to first.
 
-import marbling { Action, Bath, Comb, Point, Swirl, Wave, point }
+import marbling { Action, Bath, Comb, Origin, Point, Swirl, Wave, point }
 import random
-import ./helpers { drop, is_near }
+import ./helpers { drop, is_near, stylus }
 import ./model {
   any_actions, any_point, any_stroke, between, from_polar, moved_by_all, straight_or_waved,
 }
@@ -107,4 +107,36 @@ test "strokes and reverses, in any order, move ink as the plain version does" (s
   for first in 0..=actions.size {
     expect is_near(bath.carry(start, first), moved_by_all(actions[first..], start), 1e-7)
   }
+}
+
+const up = stylus(0, 3, 1)
+const down = stylus(0, -3, 1)
+const disc = drop(0, 0, 2, 7)
+
+test "strokes that are taken back keep their indexes" {
+  bath = Bath.of([up, down, disc])
+  expect bath.origin(point(1, 0)) == Origin { drop: 2, point: point(1, 0) }
+  expect bath.outlines(0.01, max_points: 3) fails :out_of_points(2)
+}
+
+test "a carry that starts between a stroke and its reverse is moved by the reverse" {
+  (first, y) = each((0, 5.0), (1, 2.0), (2, 5.0))
+  expect Bath.of([up, down]).carry(point(0, 5), first) == point(0, y)
+}
+
+test "a stroke that's taken back and drawn again counts once" {
+  bath = Bath.of([disc, up, down, up])
+  expect bath.outlines(0.01) == Bath.of([disc, up]).outlines(0.01)
+  expect bath.ink_at(point(0, 4.9)) == 7 and bath.ink_at(point(0, 5.1)) is none
+}
+
+test "a stroke raises the finest tolerance if it's undone in half steps, or after a drop" {
+  half_down = stylus(0, -1.5, 1)
+  (actions, expected): (List<Action<Int>>, F64) = each(
+    ([disc, up, down], 2e-12),
+    ([disc, up, half_down, half_down], 1.2e-11),
+    ([disc, up, drop(0, 0, 1, 8), down], 1.2e-11),
+  )
+
+  expect Bath.of(actions).outlines(0) fails :tolerance_too_fine(finest) and finest == expected
 }
