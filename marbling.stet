@@ -7,8 +7,9 @@ must only panic explicitly
 
 import vectors { vec2 }
 import ./actions
+import ./budgets { Budget }
 import ./deformations { Deformation, carried, deformations_of, stand_for }
-import ./repeats { has_no_repeats, has_only_edges_of, tidied }
+import ./repeats { has_no_repeats, has_only_edges_of, without_repeats_padded }
 import ./sheets
 import ./tracing { Tracer }
 
@@ -240,37 +241,28 @@ pub fn Bath.outlines<Ink: Copy>(
   if not (tolerance >= finest) { fail :tolerance_too_fine(finest) }
 
   tracer = Tracer(@deformations, tolerance)
-  var outlines = List<Outline<Ink>>()
-
-  // A cut can add points as well as remove them, so they're counted both before and after it.
-  // Repeats are taken out, so they don't count, but they need a limit too or tracing might not end.
-  var room_to_trace = max_points, room = max_points, spare = max_points
+  var outlines = List<Outline<Ink>>(), budget = Budget.of(max_points)
   for index, action in @actions {
-    invariant room_to_trace == max_points - @points_needed(index, tolerance)
-    invariant spare == max_points - @repeats_dropped(index, tolerance)
-    invariant room == max_points - @points_kept(index, tolerance, sheet)
-    invariant room == max_points - outlines.sum(outline => outline.points.size)
+    invariant budget.points_to_trace == max_points - @points_traced(index, tolerance)
+    invariant budget.points_to_keep == max_points - @points_kept(index, tolerance, sheet)
+    invariant budget.repeats_to_remove == max_points - @repeats_removed(index, tolerance)
+    invariant budget.points_to_keep == max_points - outlines.sum(outline => outline.points.size)
     invariant outlines.size == dropped_inks(@actions[..index]).size
     invariant if sheet is none {
       every earlier in 0..index { @is_outlined(earlier, outlines, tolerance) }
     }
 
     :drop(drop) = action else continue
-    traced = tracer.trace(index, drop.center, drop.radius, room_to_trace, spare)
-      else fail :out_of_points(index)
+    (whole, repeats) =
+      tracer.trace(index, drop.center, drop.radius, budget) else fail :out_of_points(index)
 
-    whole = tidied(traced)
-    repeats = traced.size - whole.size
-    if whole.size > room_to_trace or repeats > spare { fail :out_of_points(index) }
-    room_to_trace -= whole.size
-    spare -= repeats
+    traced = whole.size
     points = if sheet is some(paper) { paper.trim(whole) } else { whole }
     prove identical(points, @shape(index, tolerance, sheet))
-    prove @points_kept(index + 1, tolerance, sheet)
-      == @points_kept(index, tolerance, sheet) + points.size
-    prove @points_kept(index + 1, tolerance, sheet) <= kept
-    if points.size > room { fail :out_of_points(index) }
-    room -= points.size
+    prove traced == @shape(index, tolerance, none).size
+    prove repeats == @repeats_removed(index + 1, tolerance) - @repeats_removed(index, tolerance)
+    proof @totals_only_grow(index, tolerance, sheet)
+    budget = budget.after(traced, points.size, repeats) else fail :out_of_points(index)
     outlines.push(Outline { ink: drop.ink, points })
   }
 
@@ -292,13 +284,13 @@ pub spec fn Bath.is_outlined<Ink: Copy>(
     and has_only_edges_of(outline.points, traced)
 }
 
-// How many points the outlines of the first `count` actions have, whatever the budget.
-pub spec fn Bath.points_needed(self, count: Int, tolerance: F64) -> Int {
+// How many points the untrimmed outlines of the first `count` actions have, whatever the budget.
+pub spec fn Bath.points_traced(self, count: Int, tolerance: F64) -> Int {
   range_list(0, count).sum(index => @shape(index, tolerance, none).size)
 }
 
 // How many repeated points are taken out of them.
-pub spec fn Bath.repeats_dropped(self, count: Int, tolerance: F64) -> Int {
+pub spec fn Bath.repeats_removed(self, count: Int, tolerance: F64) -> Int {
   range_list(0, count).sum(index => if @actions.get(index) is some(:drop(drop)) {
     Tracer(@deformations, tolerance).edges(index, drop.center, drop.radius).size
       - @shape(index, tolerance, none).size
@@ -309,15 +301,15 @@ pub spec fn Bath.repeats_dropped(self, count: Int, tolerance: F64) -> Int {
 
 // How many they have once they're trimmed.
 pub spec fn Bath.points_kept(self, count: Int, tolerance: F64, sheet: Sheet?) -> Int {
-  claim if sheet is none { result == @points_needed(count, tolerance) }
+  claim if sheet is none { result == @points_traced(count, tolerance) }
 
   range_list(0, count).sum(index => @shape(index, tolerance, sheet).size)
 }
 
 // The least budget that's enough for them.
 pub spec fn Bath.budget_needed(self, count: Int, tolerance: F64, sheet: Sheet?) -> Int {
-  points = max(@points_needed(count, tolerance), @points_kept(count, tolerance, sheet))
-  max(points, @repeats_dropped(count, tolerance))
+  points = max(@points_traced(count, tolerance), @points_kept(count, tolerance, sheet))
+  max(points, @repeats_removed(count, tolerance))
 }
 
 // The points that the action at this index gives, whatever the budget.
@@ -327,11 +319,32 @@ pub spec fn Bath.shape(self, index: Int, tolerance: F64, sheet: Sheet?) -> [Poin
 
   // No list that a program holds can be longer than this.
   if traced.size > 1 << 48 { return traced }
-  whole = tidied(traced)
+  whole = without_repeats_padded(traced)
   if sheet is some(paper) and paper.is_usable() { paper.trim(whole) } else { whole }
 }
 
 // The drops' inks, in order.
 pub spec fn dropped_inks<Ink: Copy>(list: [Action<Ink>]) -> [Ink] {
   list.filter_map(action => if action is :drop(drop) { drop.ink } else { none })
+}
+
+// These are older names, which other programs' claims may still use.
+pub spec fn Bath.points_needed(self, count: Int, tolerance: F64) -> Int {
+  @points_traced(count, tolerance)
+}
+
+pub spec fn Bath.repeats_dropped(self, count: Int, tolerance: F64) -> Int {
+  @repeats_removed(count, tolerance)
+}
+
+// Each action adds its own share to the totals, and later ones can't take any away.
+proof fn Bath.totals_only_grow(self, index: Size, tolerance: F64, sheet: Sheet?) {
+  require index < @actions.size
+
+  claim @points_traced(index + 1, tolerance)
+    == @points_traced(index, tolerance) + @shape(index, tolerance, none).size
+  claim @points_kept(index + 1, tolerance, sheet)
+    == @points_kept(index, tolerance, sheet) + @shape(index, tolerance, sheet).size
+  claim @budget_needed(index + 1, tolerance, sheet)
+    <= @budget_needed(@actions.size, tolerance, sheet)
 }

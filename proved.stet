@@ -48,7 +48,7 @@ pub proof fn a_budget_is_enough_if_the_points_fit(
   claim if bath.outlines(tolerance, ample) returns outlines {
     (inks_of(bath, tolerance, budget) is not none)
       == (outlines.sum(outline => outline.points.size) <= budget
-        and bath.repeats_dropped(bath.actions.size, tolerance) <= budget)
+        and bath.repeats_removed(bath.actions.size, tolerance) <= budget)
   }
 }
 

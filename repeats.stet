@@ -27,8 +27,9 @@ pub fn without_repeats(polygon: [Point]) -> List<Point> {
   points
 }
 
-// Takes out the repeats, but leaves at least four points, as even a speck of ink has.
-pub fn tidied(polygon: [Point]) -> List<Point> {
+// Takes out the repeats, and then pads the polygon with its first point until it has four, as even
+// a speck of ink does.
+pub fn without_repeats_padded(polygon: [Point]) -> List<Point> {
   require polygon.size >= 4
 
   claim result.size == 4 or has_no_repeats(result)

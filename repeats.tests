@@ -7,6 +7,6 @@ test "only points that are in a row count as repeats, and the last is just befor
 }
 
 test "a polygon with fewer than four different points keeps four" {
-  expect tidied(along_x([1, 1, 2, 2, 3, 1])) == along_x([1, 2, 3, 1])
-  expect tidied(along_x([1, 1, 1, 1, 1])) == along_x([1, 1, 1, 1])
+  expect without_repeats_padded(along_x([1, 1, 2, 2, 3, 1])) == along_x([1, 2, 3, 1])
+  expect without_repeats_padded(along_x([1, 1, 1, 1, 1])) == along_x([1, 1, 1, 1])
 }

@@ -3,8 +3,9 @@
 
 import vectors { vec2 }
 import ./actions { Point }
+import ./budgets { Budget }
 import ./deformations { Deformation, carried }
-import ./repeats { dedup_only_grows }
+import ./repeats { dedup_only_grows, without_repeats_padded }
 import ./samples { Corner, Curve, Samples, is_close, sample_count }
 
 pub type Tracer {
@@ -38,36 +39,41 @@ fn grain_of(deformations: [Deformation]) -> F64 {
   extent * grain_per_extent
 }
 
-// Returns the outline of the drop at this index, in which rounding may have repeated some points.
-// It gives up once that's sure to take more than `room` points, or more than `spare` repeats.
+// Returns the outline of the drop at this index, and how many points that rounding repeated were
+// taken out of it. It gives up once those are sure not to fit the budget.
 pub fn Tracer.trace(
   self,
   index: Size,
   center: Point,
   radius: F64,
-  room: Size,
-  spare: Size,
-) -> List<Point>? {
+  budget: Budget,
+) -> (List<Point>, Size)? {
   require index < @deformations.size
 
   spec edges = @edges(index, center, radius)
+  spec polygon = @polygon(index, center, radius)
 
-  claim if result is some(outline) { 4 <= outline.size <= room + spare }
   claim if result is none {
-    edges.size > room + spare or @polygon(index, center, radius).deduped().size - 1 > room
+    edges.size > budget.most_edges() or polygon.deduped().size - 1 > budget.points_to_trace
   }
 
-  claim if result is some(outline) { outline.size == edges.size and @is_accurate(outline, edges) }
-  claim if result is some(outline) { identical(outline, @polygon(index, center, radius)) }
+  claim if result is not none { edges.size <= min(budget.most_edges(), Size.max_items()) }
+  claim if result is not none { @is_accurate(polygon, edges) }
+  claim if result is some((outline, repeats)) {
+    identical(outline, without_repeats_padded(polygon))
+      and outline.size >= 4
+      and outline.size + repeats == edges.size
+  }
 
-  var points = List<Point>(), repeats = 0
+  most_edges = budget.most_edges()
+  var points = List<Point>(), different = 0  // That counts each run of equal points once.
 
   // The last of these is the next along the outline. Each will add at least one point.
   var pending = quarters(index + 1, center, radius).reversed()
 
   while pending.size > 0 {
-    invariant points.size + pending.size >= 4 and points.size <= room + spare
-    invariant points.size - repeats == points.deduped().size
+    invariant points.size + pending.size >= 4 and points.size <= most_edges
+    invariant different == points.deduped().size
     invariant every waiting in pending { waiting.stage <= @deformations.size }
     invariant points.size <= edges.size
     invariant identical(edges[points.size..], @refined(pending, any_budget - points.size))
@@ -75,20 +81,20 @@ pub fn Tracer.trace(
       identical(point, @start_of(edges[i])) and @is_edge(edges[i])
     }
 
-    decreases (room + spare - points.size, room + spare + 1 - pending.size)
+    decreases (most_edges - points.size, most_edges + 1 - pending.size)
 
-    if points.size + pending.size > room + spare { return none }
+    if points.size + pending.size > most_edges { return none }
 
     // The last point may yet turn out to repeat the first.
-    if points.size - repeats - 1 > room {
-      prove identical(points, @polygon(index, center, radius)[..points.size])
-      proof dedup_only_grows(@polygon(index, center, radius), points.size)
+    if different - 1 > budget.points_to_trace {
+      prove identical(points, polygon[..points.size])
+      proof dedup_only_grows(polygon, points.size)
       return none
     }
 
     span = @advance(pending.remove(pending.size - 1))
     if @carry(span) is some(curve) and curve.is_straight(@tolerance) {
-      if points.last() == curve.samples.first() { repeats += 1 }
+      if points.last() != curve.samples.first() { different += 1 }
       points.push(curve.samples.first())
     } else {
       middle = span.at(0.5)
@@ -101,7 +107,10 @@ pub fn Tracer.trace(
     @edge_stands_in(span)
   }
 
-  points
+  prove identical(points, polygon)
+  outline = without_repeats_padded(points)
+  repeats = points.size - outline.size
+  (outline, repeats)
 }
 
 // A piece of an outline, as it was just before the action at index `stage`. It's the short arc
