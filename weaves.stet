@@ -92,6 +92,8 @@ fn Weave.slope(self) -> F64 {
   }
 }
 
+fn Weave.extent(self) -> F64 { @shear.through.length() + @length + @wave.sway }
+
 // An error along the stroke changes the offset by the slope, and the advance that follows from that
 // is swung by the slope again. The finest tolerance's margin covers that second factor up to 256.
 fn Weave.steepness(self) -> F64 {
