@@ -12,12 +12,7 @@ import ./actions { Action, Comb, Point, Swirl, Wave }
 import ./samples { Corner, Samples, sample_count }
 
 // An action without its ink, and with whatever can be worked out ahead of time.
-pub type Deformation =
-  | spread(Spread)
-  | shear(Shear)
-  | weave(Weave)
-  | twist(Twist)
-  | canceled(Size)  // A stroke that's taken back, or its reverse. This is the other one's index.
+pub type Deformation = spread(Spread) | shear(Shear) | weave(Weave) | twist(Twist)
 
 pub fn Deformation.of<Ink>(action: Action<Ink>) -> Deformation {
   match action {
@@ -29,65 +24,6 @@ pub fn Deformation.of<Ink>(action: Action<Ink>) -> Deformation {
   }
 }
 
-// Returns a deformation for each action. A stroke and the reverse that takes it back both move
-// nothing. Working them out would only add rounding, which the reverses of a pile of steep strokes
-// can magnify without limit.
-pub fn deformations_of<Ink>(actions: [Action<Ink>]) -> List<Deformation> {
-  claim stand_for(result, actions)
-
-  var deformations = List<Deformation>()
-  var standing = List<Size>()  // The indexes of those that aren't canceled, in order.
-  for index, action in actions {
-    invariant stand_for(deformations, actions[..index])
-    invariant every i, at in standing {
-      at < index
-        and deformations[at] is not :canceled(_)
-        and every before in standing[..i] { before < at }
-    }
-
-    invariant every at in 0..index { deformations[at] is :canceled(_) or standing.has(at) }
-
-    if standing.last() is some(earlier) and takes_back(action, actions[earlier]) {
-      _ = standing.pop()
-      deformations[earlier] = :canceled(index)
-      deformations.push(:canceled(earlier))
-    } else {
-      standing.push(index)
-      deformations.push(Deformation.of(action))
-    }
-  }
-
-  deformations
-}
-
-// Deformations are compared, since they leave out the numbers that a comb ignores.
-fn takes_back<Ink>(later: Action<Ink>, earlier: Action<Ink>) -> Bool {
-  match earlier {
-    :drop(_) => false
-    :comb(comb) => Deformation.of(later) == Deformation.of<Int>(:comb(comb.reversed()))
-    :swirl(swirl) => Deformation.of(later) == :twist(Twist.of(swirl.reversed()))
-  }
-}
-
-// Whether each action has its own deformation, unless it's one of a stroke and its reverse that
-// have only other such pairs between them.
-pub spec fn stand_for<Ink>(deformations: [Deformation], actions: [Action<Ink>]) -> Bool {
-  deformations.size == actions.size and every index, deformation in deformations {
-    if deformation is :canceled(other) {
-      (first, last) = (min(index, other), max(index, other))
-      first < last < actions.size
-        and deformations[other] is :canceled(back)
-        and back == index
-        and takes_back(actions[last], actions[first])
-        and every between in first + 1..last {
-          deformations[between] is :canceled(inner) and first < inner < last
-        }
-    } else {
-      identical(deformation, Deformation.of(actions[index]))
-    }
-  }
-}
-
 // Returns where the ink at a point goes.
 pub fn Deformation.apply(self, point: Point) -> Point {
   match self {
@@ -95,16 +31,7 @@ pub fn Deformation.apply(self, point: Point) -> Point {
     :shear(shear) => shear.apply(point)
     :weave(weave) => weave.apply(point)
     :twist(twist) => twist.apply(point)
-    :canceled(_) => point
   }
-}
-
-// Where a point ends up after all the deformations from index `first` on.
-pub spec fn carried(deformations: [Deformation], first: Int, point: Point) -> Point {
-  decreases deformations.size - first
-
-  if not (0 <= first < deformations.size) { return point }
-  carried(deformations, first + 1, deformations[first].apply(point))
 }
 
 // Does what `apply` does to each sample, to the last bit.
@@ -116,7 +43,6 @@ pub inline fn Deformation.apply_to_each(self, edit samples: Samples) {
     :shear(shear) => samples.move_each(point => shear.apply(point))
     :weave(weave) => samples.move_each(point => weave.apply(point))
     :twist(twist) => samples.move_each(point => twist.apply(point))
-    :canceled(_) => {}
   }
 }
 
@@ -127,7 +53,6 @@ pub fn Deformation.undo(self, point: Point) -> Point? {
     :shear(shear) => shear.undo(point)
     :weave(weave) => weave.undo(point)
     :twist(twist) => twist.undo(point)
-    :canceled(_) => point
   }
 }
 
@@ -144,7 +69,6 @@ pub inline fn Deformation.could_slip_between(
     :shear(shear) => shear.could_slip_between(samples)
     :weave(weave) => has_weaves and weave.could_slip_between(samples)
     :twist(twist) => twist.could_slip_between(samples)
-    :canceled(_) => false
   }
 }
 
@@ -157,7 +81,7 @@ pub inline fn Deformation.add_corners(
   has_weaves: Bool,
 ) {
   match self {
-    :spread(_) | :canceled(_) => {}
+    :spread(_) => {}
     :shear(shear) => shear.add_corners(samples, edit corners)
     :weave(weave) => if has_weaves { weave.add_corners(samples, edit corners) }
     :twist(twist) => twist.add_corners(samples, edit corners)
@@ -181,7 +105,7 @@ inline fn Deformation.bends_or_creases(self, start: Point, end: Point, least: F6
 
 fn Deformation.creases(self, start: Point, end: Point) -> Bool {
   match self {
-    :spread(_) | :canceled(_) => false
+    :spread(_) => false
     :shear(shear) => shear.crossing(start, end) is not none
     :weave(weave) => weave.creases(start, end)
     :twist(twist) => twist.crossing(start, end) is not none
@@ -196,7 +120,6 @@ fn Deformation.tightest_bend(self) -> F64 {
     :shear(shear) => shear.finest_detail
     :weave(weave) => weave.tightest_bend()
     :twist(twist) => twist.tightest_bend()
-    :canceled(_) => F64.infinity()
   }
 }
 
@@ -208,14 +131,13 @@ pub fn Deformation.extent(self) -> F64 {
     :shear(shear) => shear.extent()
     :weave(weave) => weave.extent()
     :twist(twist) => twist.extent()
-    :canceled(_) => 0.0
   }
 }
 
 // Returns about the most that a stroke can magnify a small error.
 pub fn Deformation.steepness(self) -> F64 {
   match self {
-    :spread(_) | :canceled(_) => 1.0
+    :spread(_) => 1.0
     :shear(shear) => shear.steepness()
     :weave(weave) => weave.steepness()
     :twist(twist) => twist.steepness()

@@ -10,7 +10,8 @@ part specs
 import vectors { vec2 }
 import ./actions
 import ./budgets { Budget }
-import ./deformations { Deformation, carried, deformations_of, stand_for }
+import ./deformations { Deformation }
+import ./moves { Move, carried, moves_of, stand_for }
 import ./repeats { has_no_repeats, has_only_edges_of, without_repeats_padded }
 import ./sheets
 import ./tracing { Tracer }
@@ -30,10 +31,10 @@ pub fn point(x: F64, y: F64) -> Point { vec2(x, y) }
 // An endless bath, and all that has been done to it, from first to last.
 pub type Bath<Ink> {
   pub readonly actions: List<Action<Ink>>,
-  deformations: List<Deformation>,  // There's one for each action.
+  moves: List<Move>,  // There's one for each action.
 }
-  claim @deformations.size == @actions.size
-  claim stand_for(@deformations, @actions)
+  claim @moves.size == @actions.size
+  claim stand_for(@moves, @actions)
 
 // The action at this index of the list has a number that's out of range.
 pub data BadAction { index: Size, field: Field }
@@ -58,8 +59,8 @@ pub fn Bath.of(take list: List<Action<Ink>>) -> Bath<Ink> fails BadAction {
     if action.bad_field() is some(field) { fail BadAction { index, field } }
   }
 
-  deformations = deformations_of(list)
-  Bath { actions: list, deformations }
+  moves = moves_of(list)
+  Bath { actions: list, moves }
 }
 
 // Returns the ink at a point, or none where the bath is bare.
@@ -97,13 +98,16 @@ pub data Origin { drop: Size?, point: Point }
 pub fn Bath.origin(self, at: Point) -> Origin {
   claim identical(result, @undone(@actions.size, at))
   claim if result.drop is some(index) { index < @actions.size and @actions[index] is :drop(_) }
-  claim if @deformations.last() is some(newest) and newest.undo(at) is none {
-    result.drop == @deformations.size - 1
+  claim if @moves.last() is some(newest) and newest.deformation.undo(at) is none {
+    result.drop == @moves.size - 1
   }
 
   var earlier = at
-  for index, deformation in reverse @deformations {
-    earlier = deformation.undo(earlier) else return Origin { drop: index, point: earlier }
+  for index, move in reverse @moves {
+    invariant identical(@undone(index, earlier), @undone(@actions.size, at))
+
+    if move.is_taken_back() { continue }
+    earlier = move.deformation.undo(earlier) else return Origin { drop: index, point: earlier }
   }
 
   Origin { drop: none, point: earlier }
@@ -113,15 +117,13 @@ pub fn Bath.origin(self, at: Point) -> Origin {
 pub fn Bath.carry(self, start: Point, first: Size = 0) -> Point {
   require first <= @actions.size
 
-  claim identical(result, carried(@deformations_from(first), first, start))
+  claim identical(result, carried(@moves_from(first), first, start))
 
   var later = start
-  for done, deformation in @deformations[first..] {
-    later = if deformation is :canceled(other) and other < first {
-      Deformation.of(@actions[first + done]).apply(later)
-    } else {
-      deformation.apply(later)
-    }
+  for move in @moves[first..] {
+    // A reverse isn't skipped if the point missed the stroke that it takes back.
+    if move.partner is some(other) and other >= first { continue }
+    later = move.deformation.apply(later)
   }
 
   later
@@ -197,7 +199,7 @@ pub fn Bath.outlines<Ink: Copy>(
   // It only fails if the sheet is bad, the tolerance is too fine or the budget is too small, and it
   // says which.
   spec is_bad_sheet = sheet is some(paper) and not paper.is_usable()
-  spec least = tracing.finest_tolerance(@deformations)
+  spec least = tracing.finest_tolerance(@moves)
   spec needed = @budget_needed(@actions.size, tolerance, sheet)
   spec kept = @points_kept(@actions.size, tolerance, sheet)
 
@@ -219,10 +221,10 @@ pub fn Bath.outlines<Ink: Copy>(
 
   if sheet is some(paper) and not paper.is_usable() { fail :bad_sheet }
 
-  finest = tracing.finest_tolerance(@deformations)
+  finest = tracing.finest_tolerance(@moves)
   if not (tolerance >= finest) { fail :tolerance_too_fine(finest) }
 
-  tracer = Tracer(@deformations, tolerance)
+  tracer = Tracer(@moves, tolerance)
   var outlines = List<Outline<Ink>>(), budget = Budget.of(max_points)
   for index, action in @actions {
     invariant budget.points_to_trace == max_points - @points_traced(index, tolerance)

@@ -10,15 +10,16 @@ pub spec fn Bath.undone(self, count: Size, at: Point) -> Origin {
     return Origin { drop: count - 1, point: at }
   }
 
-  if @deformations[count - 1] is :canceled(_) { return @undone(count - 1, at) }
+  if @moves[count - 1].partner is not none { return @undone(count - 1, at) }
   @undone(count - 1, Deformation.of(newest).undo(at) else at)
 }
 
 // A reverse does move a point that missed the stroke which it takes back.
-spec fn Bath.deformations_from(self, first: Size) -> [Deformation] {
-  range_list(0, @actions.size).map(index => match @deformations[index] {
-    :canceled(other) if other < first => Deformation.of(@actions[index])
-    else => @deformations[index]
+spec fn Bath.moves_from(self, first: Size) -> [Move] {
+  @moves.map(move => if move.partner is some(other) and other < first {
+    Move { ..move, partner: none }
+  } else {
+    move
   })
 }
 
@@ -31,7 +32,7 @@ pub spec fn Bath.is_outlined<Ink: Copy>(
 ) -> Bool {
   some(:drop(drop)) = @actions.get(index) else return true
   outline = outlines.get(dropped_inks(@actions[..index]).size) else return false
-  tracer = Tracer(@deformations, tolerance)
+  tracer = Tracer(@moves, tolerance)
   traced = tracer.polygon(index, drop.center, drop.radius)
   tracer.is_accurate(traced, tracer.edges(index, drop.center, drop.radius))
     and has_only_edges_of(outline.points, traced)
@@ -45,7 +46,7 @@ pub spec fn Bath.points_traced(self, count: Int, tolerance: F64) -> Int {
 // How many repeated points are taken out of them.
 pub spec fn Bath.repeats_removed(self, count: Int, tolerance: F64) -> Int {
   range_list(0, count).sum(index => if @actions.get(index) is some(:drop(drop)) {
-    Tracer(@deformations, tolerance).edges(index, drop.center, drop.radius).size
+    Tracer(@moves, tolerance).edges(index, drop.center, drop.radius).size
       - @shape(index, tolerance, none).size
   } else {
     0
@@ -68,7 +69,7 @@ pub spec fn Bath.budget_needed(self, count: Int, tolerance: F64, sheet: Sheet?) 
 // The points that the action at this index gives, whatever the budget.
 pub spec fn Bath.shape(self, index: Int, tolerance: F64, sheet: Sheet?) -> [Point] {
   some(:drop(drop)) = @actions.get(index) else return []
-  traced = Tracer(@deformations, tolerance).polygon(index, drop.center, drop.radius)
+  traced = Tracer(@moves, tolerance).polygon(index, drop.center, drop.radius)
 
   // No list that a program holds can be longer than this.
   if traced.size > 1 << 48 { return traced }

@@ -4,39 +4,44 @@
 import vectors { vec2 }
 import ./actions { Point }
 import ./budgets { Budget }
-import ./deformations { Deformation, carried }
+import ./deformations { Deformation }
+import ./moves { Move, carried }
 import ./repeats { dedup_only_grows, without_repeats_padded }
 import ./samples { Corner, Curve, Samples, is_close, sample_count }
 
 pub type Tracer {
-  deformations: [Deformation],
+  moves: [Move],
   tolerance: F64,
   grain: F64,  // The pattern's extent times `grain_per_extent`.
   has_weaves: Bool,
 }
 
-pub fn Tracer.new(deformations: [Deformation], tolerance: F64) -> Tracer {
-  claim identical(result.deformations, deformations) and identical(result.tolerance, tolerance)
+pub fn Tracer.new(moves: [Move], tolerance: F64) -> Tracer {
+  claim identical(result.moves, moves) and identical(result.tolerance, tolerance)
 
-  has_weaves = deformations.any(deformation => deformation is :weave(_))
-  Tracer { deformations, tolerance, grain: grain_of(deformations), has_weaves }
+  has_weaves = moves.any(move => not move.is_taken_back() and move.deformation is :weave(_))
+  Tracer { moves, tolerance, grain: grain_of(moves), has_weaves }
 }
 
 // Returns the least tolerance that rounding allows, with a margin for strokes that magnify one
 // another.
-pub fn finest_tolerance(deformations: [Deformation]) -> F64 {
-  var steepest = 1.0
-  for deformation in deformations { steepest = max(steepest, deformation.steepness()) }
-  grain_of(deformations) * steepest
+pub fn finest_tolerance(moves: [Move]) -> F64 {
+  grain_of(moves) * max(largest(moves, Deformation.steepness), 1.0)
 }
 
 // This is a few thousand times the gap between floats.
 const grain_per_extent = 1e-12
 
-fn grain_of(deformations: [Deformation]) -> F64 {
-  var extent = 0.0
-  for deformation in deformations { extent = max(extent, deformation.extent()) }
-  extent * grain_per_extent
+fn grain_of(moves: [Move]) -> F64 { largest(moves, Deformation.extent) * grain_per_extent }
+
+// Strokes that are taken back don't count, and if nothing else is left the answer is 0.
+fn largest(moves: [Move], measure: fn(Deformation) -> F64) -> F64 {
+  var most = 0.0
+  for move in moves {
+    if not move.is_taken_back() { most = max(most, measure(move.deformation)) }
+  }
+
+  most
 }
 
 // Returns the outline of the drop at this index, and how many points that rounding repeated were
@@ -48,7 +53,7 @@ pub fn Tracer.trace(
   radius: F64,
   budget: Budget,
 ) -> (List<Point>, Size)? {
-  require index < @deformations.size
+  require index < @moves.size
 
   spec edges = @edges(index, center, radius)
   spec polygon = @polygon(index, center, radius)
@@ -74,7 +79,7 @@ pub fn Tracer.trace(
   while pending.size > 0 {
     invariant points.size + pending.size >= 4 and points.size <= most_edges
     invariant different == points.deduped().size
-    invariant every waiting in pending { waiting.stage <= @deformations.size }
+    invariant every waiting in pending { waiting.stage <= @moves.size }
     invariant points.size <= edges.size
     invariant identical(edges[points.size..], @refined(pending, any_budget - points.size))
     invariant every i, point in points {
@@ -164,28 +169,36 @@ fn Span.samples(self) -> Samples {
 // would be traced too. So a span is moved on through the actions for as long as its two ends say
 // all there is to say about it, and is described afresh there. After a drop, it's an arc around it.
 fn Tracer.advance(self, short: Span) -> Span {
-  require short.stage <= @deformations.size
+  require short.stage <= @moves.size
 
-  claim result.stage <= @deformations.size
+  claim result.stage <= @moves.size
   claim identical(@start_of(result), @start_of(short))
     and identical(@end_of(result), @end_of(short))
 
   var span = short
-  for deformation in @deformations[short.stage..] {
+  for move in @moves[short.stage..] {
     // This is some twenty floats, even where many strokes have carried the span beyond the extent.
     least = max(@grain, span.start.length() * grain_per_extent) / 256.0
 
     // Describing a longer span afresh mustn't cut off a corner, or flatten a bend by more than
     // rounding does, since later actions could magnify the loss.
     length = (span.end - span.start).length()
-    is_bent = length * length > least * span.radius()
-    if length > least and (is_bent or deformation.distorts(span.start, span.end, least)) { break }
+    if length > least and length * length > least * span.radius() { break }
+
+    // A stroke leaves the span a straight line even if it's skipped. Keeping an arc here would be
+    // as accurate, but would change some outlines' points.
+    if move.is_taken_back() {
+      span = Span { ..span, stage: span.stage + 1, pivot: none }
+      continue
+    }
+
+    if length > least and move.deformation.distorts(span.start, span.end, least) { break }
 
     span = Span {
-      start: deformation.apply(span.start),
-      end: deformation.apply(span.end),
+      start: move.deformation.apply(span.start),
+      end: move.deformation.apply(span.end),
       stage: span.stage + 1,
-      pivot: if deformation is :spread(spread) { spread.center } else { none },
+      pivot: if move.deformation is :spread(spread) { spread.center } else { none },
     }
   }
 
@@ -195,11 +208,11 @@ fn Tracer.advance(self, short: Span) -> Span {
 // Returns where a span's samples and corners are after the last action, or none if the samples are
 // too far apart to show what happened to it.
 fn Tracer.carry(self, span: Span) -> Curve? {
-  require span.stage <= @deformations.size
+  require span.stage <= @moves.size
 
   claim if result is some(curve) {
     every i in 0..sample_count {
-      identical(curve.samples.get(i), carried(@deformations, span.stage, span.samples().get(i)))
+      identical(curve.samples.get(i), carried(@moves, span.stage, span.samples().get(i)))
     }
   }
 
@@ -208,57 +221,56 @@ fn Tracer.carry(self, span: Span) -> Curve? {
 
 // The loop is compiled twice, since just having a weave's code in it makes drops a sixth slower.
 simd fn Tracer.carry_without_weaves(self, span: Span) -> Curve? {
-  require span.stage <= @deformations.size
+  require span.stage <= @moves.size
 
   @carry_through(span, has_weaves: false)
 }
 
 simd fn Tracer.carry_with_weaves(self, span: Span) -> Curve? {
-  require span.stage <= @deformations.size
+  require span.stage <= @moves.size
 
   @carry_through(span, has_weaves: true)
 }
 
 inline fn Tracer.carry_through(self, span: Span, has_weaves: Bool) -> Curve? {
-  require span.stage <= @deformations.size
+  require span.stage <= @moves.size
 
   claim if result is some(curve) {
     every i in 0..sample_count {
-      identical(curve.samples.get(i), carried(@deformations, span.stage, span.samples().get(i)))
+      identical(curve.samples.get(i), carried(@moves, span.stage, span.samples().get(i)))
     }
   }
 
   var samples = span.samples(), corners = List<Corner>()
-  for done, deformation in @deformations[span.stage..] {
+  for done, move in @moves[span.stage..] {
     invariant every i in 0..sample_count {
       identical(
-        carried(@deformations, span.stage + done, samples.get(i)),
-        carried(@deformations, span.stage, span.samples().get(i)),
+        carried(@moves, span.stage + done, samples.get(i)),
+        carried(@moves, span.stage, span.samples().get(i)),
       )
     }
 
-    if deformation.could_slip_between(samples, has_weaves) { return none }
-    deformation.add_corners(samples, edit corners, has_weaves)
-    deformation.apply_to_each(edit samples)
-    for edit corner in corners { corner.point = deformation.apply(corner.point) }
+    if move.is_taken_back() { continue }
+    if move.deformation.could_slip_between(samples, has_weaves) { return none }
+    move.deformation.add_corners(samples, edit corners, has_weaves)
+    move.deformation.apply_to_each(edit samples)
+    for edit corner in corners { corner.point = move.deformation.apply(corner.point) }
   }
 
   Curve { samples, corners }
 }
 
 // Where a span's ends are after the last action.
-spec fn Tracer.start_of(self, span: Span) -> Point {
-  carried(@deformations, span.stage, span.start)
-}
+spec fn Tracer.start_of(self, span: Span) -> Point { carried(@moves, span.stage, span.start) }
 
-spec fn Tracer.end_of(self, span: Span) -> Point { carried(@deformations, span.stage, span.end) }
+spec fn Tracer.end_of(self, span: Span) -> Point { carried(@moves, span.stage, span.end) }
 
 // No budget is larger than this, even with its repeats.
 const any_budget = 1 << 57
 
 // The spans that become the edges of a drop's outline, whatever the budget.
 pub spec fn Tracer.edges(self, index: Size, center: Point, radius: F64) -> [Span] {
-  require index < @deformations.size
+  require index < @moves.size
 
   claim result.size >= 4
   claim @are_joined(result) and identical(@end_of(result[result.size - 1]), @start_of(result[0]))
@@ -268,7 +280,7 @@ pub spec fn Tracer.edges(self, index: Size, center: Point, radius: F64) -> [Span
 
 // The points of a drop's outline, whatever the budget.
 pub spec fn Tracer.polygon(self, index: Size, center: Point, radius: F64) -> [Point] {
-  require index < @deformations.size
+  require index < @moves.size
 
   @edges(index, center, radius).map(span => @start_of(span))
 }
@@ -276,7 +288,7 @@ pub spec fn Tracer.polygon(self, index: Size, center: Point, radius: F64) -> [Po
 // Takes the spans from last to first, and halves each only until it can be an edge. It gives up
 // once there are more than `room`.
 spec fn Tracer.refined(self, pending: [Span], room: Int) -> [Span] {
-  require every span in pending { span.stage <= @deformations.size }
+  require every span in pending { span.stage <= @moves.size }
   decreases (room, room + 1 - pending.size)
 
   claim result.size >= pending.size
@@ -303,7 +315,7 @@ spec fn Tracer.refined(self, pending: [Span], room: Int) -> [Span] {
 }
 
 spec fn Tracer.is_edge(self, span: Span) -> Bool {
-  span.stage <= @deformations.size and @carry(span) is some(curve) and curve.is_within(@tolerance)
+  span.stage <= @moves.size and @carry(span) is some(curve) and curve.is_within(@tolerance)
 }
 
 spec fn Tracer.are_joined(self, spans: [Span]) -> Bool {
@@ -324,12 +336,12 @@ spec fn Tracer.stands_in(self, start: Point, end: Point, span: Span) -> Bool {
     and identical(end, @end_of(span))
     and (every i in 1..=6 {
       is_close(
-        carried(@deformations, span.stage, span.at(F64(i) / 7.0)),
+        carried(@moves, span.stage, span.at(F64(i) / 7.0)),
         start.mix(end, F64(i) / 7.0),
         @tolerance,
       )
     })
-    and span.stage <= @deformations.size
+    and span.stage <= @moves.size
     and @carry(span) is some(curve)
     and every corner in curve.corners {
       is_close(corner.point, start.mix(end, corner.fraction), @tolerance)

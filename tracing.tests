@@ -3,6 +3,11 @@
 import random
 import ./actions { Action, Comb, Drop, Swirl, Wave, WaveShape }
 
+// None of these is taken back, even if it's followed by its reverse.
+fn standing(deformations: [Deformation]) -> List<Move> {
+  deformations.map(deformation => Move { deformation })
+}
+
 const some_actions: List<Action<Int>> = [
   :drop(Drop { center: vec2(1.0, 0.0), radius: 1, ink: 0 }),
   :comb(Comb { through: vec2(0.0, 0.0), pull: vec2(1.0, 1.0), reach: 1e-30, teeth: 9, spacing: 1 }),
@@ -15,7 +20,7 @@ test "a span with no float between its ends is always moved on, wherever it is" 
   deformations = List.filled_by(3, _ => Deformation.of(some_actions[rng.below(3)]))
   start = vec2(rng.float() - 0.5, rng.float() - 0.5) * F64(10).powi(rng.below(60) - 20)
   end = start.map(x => x.nextafter(F64.infinity()))
-  span = Tracer(deformations, 1).advance(Span { start, end, stage: 0, pivot: none })
+  span = Tracer(standing(deformations), 1).advance(Span { start, end, stage: 0, pivot: none })
   expect span.stage == 3 or (span.at(0.5) != span.start and span.at(0.5) != span.end)
 }
 
@@ -35,7 +40,7 @@ test "moving a span on changes its shape by no more than rounding does" (seed: u
   start = center + vec2(rng.float(), rng.float()) * reach
   end = start + vec2(rng.float(), rng.float()) * F64(10).pow(-4.0 - 8.0 * rng.float())
   line = Span { start, end, stage: 0, pivot: none }
-  span = Tracer([deformation], 1).advance(line)
+  span = Tracer(standing([deformation]), 1).advance(line)
   if span.stage == 0 { return }
 
   // An arc is the same arc, however its points are spread along it.
@@ -72,7 +77,7 @@ test "a span is only an edge if the waves that it skips are too small to show" (
   combs = [Comb { through, pull: vec2(0.05, 0.0), reach, wave }, beside]
   deformations = combs.map(comb => Deformation.of<Int>(:comb(comb)))
   span = Span { start: vec2(0.0, 0.0), end: vec2(0.7, 0.0), stage: 0, pivot: none }
-  curve = Tracer(deformations, 1).carry(span) else return
+  curve = Tracer(standing(deformations), 1).carry(span) else return
 
   var worst = 0.0
   for step in 0..100 {
@@ -119,13 +124,14 @@ test "strokes that pass a span by leave it few corners, however many there are" 
   })
 
   span = Span { start: vec2(0.0, 0.0), end: vec2(rng.float(), rng.float()), stage: 0, pivot: none }
-  expect Tracer(strokes, 1).carry(span) is some(curve) and curve.corners.size <= 32
+  expect Tracer(standing(strokes), 1).carry(span) is some(curve) and curve.corners.size <= 32
 }
 
 // Returns the furthest that a span's corners end up from its edge.
 fn worst_corner(combs: [Comb], span: Span) -> F64 {
   deformations = combs.map(comb => Deformation.of<Int>(:comb(comb)))
-  curve = Tracer(deformations, 1).carry(span) else panic("the strokes are too broad to slip by")
+  curve =
+    Tracer(standing(deformations), 1).carry(span) else panic("the strokes are too broad to slip by")
   (start, end) = (curve.samples.first(), curve.samples.get(7))
   curve.corners.map(corner => (corner.point - start.mix(end, corner.fraction)).length()).max()
     else 0.0

@@ -61,9 +61,11 @@ test "a corner between two samples isn't cut off where a swirl's bend hides it" 
   expect stray_point(actions, 0.05) is none
 }
 
-// Three strokes, a hair apart, cancel everywhere but on the middle one's line.
 const hair = 1e-3
-const canceling: List<(F64, F64)> = [(-hair, 1.0), (0.0, -2.0), (hair, 1.0)]
+
+// The offsets and strengths of three strokes, whose pulls add up to nearly nothing everywhere but
+// on the middle one's line.
+const needle_strokes: List<(F64, F64)> = [(-hair, 1.0), (0.0, -2.0), (hair, 1.0)]
 
 test "a needle that's left by combs which nearly cancel is drawn out to its tip" {
   teeth = each(1, 2, 3)
@@ -72,7 +74,7 @@ test "a needle that's left by combs which nearly cancel is drawn out to its tip"
   middle = x + (F64(teeth - 1) / 2.0 - F64(tooth)) * 3.0
 
   var actions: List<Action<Int>> = [drop(0, 0, 1, 0)]
-  for (offset, strength) in canceling {
+  for (offset, strength) in needle_strokes {
     through = point(middle + offset, 0)
     actions.push(:comb(Comb {
       through,
@@ -95,7 +97,7 @@ test "a needle that's left by swirls which nearly cancel is drawn out to its tip
   start = from_polar(point(0, 0), 1, bearing)
 
   var actions: List<Action<Int>> = [drop(0, 0, 1, 0)]
-  for (offset, strength) in canceling {
+  for (offset, strength) in needle_strokes {
     radius = (start - center).length() + offset
     actions.push(:swirl(Swirl { center, angle: strength * 50.0, reach: 1, radius }))
   }
@@ -110,7 +112,7 @@ test "a needle that's left by swirls which nearly cancel is drawn out to its tip
 fn needle_along(through: Point, needle: Point, gap: F64) -> List<Action<Int>> {
   List.filled_by(3, i => :comb(Comb {
     through: through + needle.perpendicular() / needle.length() * gap * F64(i - 1),
-    pull: needle * (canceling[i].1 / (-2.0 * gap)),
+    pull: needle * (needle_strokes[i].1 / (-2.0 * gap)),
     reach: 1,
   }))
 }
@@ -211,7 +213,7 @@ fn needle_around(center: Point, through: Point, angle: F64, gap: F64) -> List<Ac
   reach = 0.02  // A longer one needs larger angles, and so many more turns to be traced.
   List.filled_by(3, i => :swirl(Swirl {
     center,
-    angle: angle * reach * canceling[i].1 / (-2.0 * gap),
+    angle: angle * reach * needle_strokes[i].1 / (-2.0 * gap),
     reach,
     radius: (through - center).length() + gap * F64(i - 1),
   }))
