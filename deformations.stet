@@ -9,7 +9,8 @@ part spreads, shears, weaves, twists
 import math { pi, tau }
 import vectors { vec2 }
 import ./actions { Action, Comb, Point, Swirl, Wave }
-import ./samples { Corner, Samples, sample_count }
+import ./curves { Corner, Curve }
+import ./samples { Samples, sample_count }
 
 // An action without its ink, and with whatever can be worked out ahead of time.
 pub type Deformation = spread(Spread) | shear(Shear) | weave(Weave) | twist(Twist)
@@ -34,15 +35,17 @@ pub fn Deformation.apply(self, point: Point) -> Point {
   }
 }
 
-// Does what `apply` does to each sample, to the last bit.
-pub inline fn Deformation.apply_to_each(self, edit samples: Samples) {
-  claim every i in 0..sample_count { identical(samples.get(i), @apply((old samples).get(i))) }
+// Does what `apply` does to each of a curve's points, to the last bit.
+pub inline fn Deformation.apply_to_each(self, edit curve: Curve) {
+  claim every i in 0..sample_count {
+    identical(curve.samples.get(i), @apply((old curve).samples.get(i)))
+  }
 
   match self {
-    :spread(spread) => samples.move_each(point => spread.apply(point))
-    :shear(shear) => samples.move_each(point => shear.apply(point))
-    :weave(weave) => samples.move_each(point => weave.apply(point))
-    :twist(twist) => samples.move_each(point => twist.apply(point))
+    :spread(spread) => curve.move_each(point => spread.apply(point))
+    :shear(shear) => curve.move_each(point => shear.apply(point))
+    :weave(weave) => curve.move_each(point => weave.apply(point))
+    :twist(twist) => curve.move_each(point => twist.apply(point))
   }
 }
 
@@ -74,17 +77,12 @@ pub inline fn Deformation.could_slip_between(
 
 // A stroke leaves a sharp corner wherever a tooth or the stylus crosses a curve. Its tip can be
 // much further from an edge than the samples beside it are, so it has to be measured too.
-pub inline fn Deformation.add_corners(
-  self,
-  samples: Samples,
-  edit corners: List<Corner>,
-  has_weaves: Bool,
-) {
+pub inline fn Deformation.add_corners(self, edit curve: Curve, has_weaves: Bool) {
   match self {
     :spread(_) => {}
-    :shear(shear) => shear.add_corners(samples, edit corners)
-    :weave(weave) => if has_weaves { weave.add_corners(samples, edit corners) }
-    :twist(twist) => twist.add_corners(samples, edit corners)
+    :shear(shear) => shear.add_corners(edit curve)
+    :weave(weave) => if has_weaves { weave.add_corners(edit curve) }
+    :twist(twist) => twist.add_corners(edit curve)
   }
 }
 

@@ -4,10 +4,11 @@
 import vectors { vec2 }
 import ./actions { Point }
 import ./budgets { Budget }
+import ./curves { Curve, is_close }
 import ./deformations { Deformation }
 import ./moves { Move, carried }
 import ./repeats { dedup_only_grows, without_repeats_padded }
-import ./samples { Corner, Curve, Samples, is_close, sample_count }
+import ./samples { Samples, sample_count }
 
 pub type Tracer {
   moves: [Move],
@@ -241,23 +242,22 @@ inline fn Tracer.carry_through(self, span: Span, has_weaves: Bool) -> Curve? {
     }
   }
 
-  var samples = span.samples(), corners = List<Corner>()
+  var curve = Curve { samples: span.samples() }
   for done, move in @moves[span.stage..] {
     invariant every i in 0..sample_count {
       identical(
-        carried(@moves, span.stage + done, samples.get(i)),
+        carried(@moves, span.stage + done, curve.samples.get(i)),
         carried(@moves, span.stage, span.samples().get(i)),
       )
     }
 
     if move.is_taken_back() { continue }
-    if move.deformation.could_slip_between(samples, has_weaves) { return none }
-    move.deformation.add_corners(samples, edit corners, has_weaves)
-    move.deformation.apply_to_each(edit samples)
-    for edit corner in corners { corner.point = move.deformation.apply(corner.point) }
+    if move.deformation.could_slip_between(curve.samples, has_weaves) { return none }
+    move.deformation.add_corners(edit curve, has_weaves)
+    move.deformation.apply_to_each(edit curve)
   }
 
-  Curve { samples, corners }
+  curve
 }
 
 // Where a span's ends are after the last action.

@@ -126,20 +126,19 @@ inline fn Weave.swing_at(self, point: Point) -> Point { @shear.sideways * @swing
 
 // Where the samples skip waves, the crests are the furthest that a ripple could take the curve.
 // They go through the later actions too, so the waves are traced just if they'd show in the end.
-fn Weave.add_corners(self, samples: Samples, edit corners: List<Corner>) {
+fn Weave.add_corners(self, edit curve: Curve) {
   var clearance = F64.infinity()
-  for i in 0..sample_count { clearance = min(clearance, @clearance(samples.get(i))) }
-  for corner in corners { clearance = min(clearance, @clearance(corner.point)) }
+  for i in 0..sample_count { clearance = min(clearance, @clearance(curve.samples.get(i))) }
+  for corner in curve.corners { clearance = min(clearance, @clearance(corner.point)) }
 
-  if @is_faint(clearance, F64.epsilon() * samples.middle().length()) {
-    @shear.add_corners(samples, edit corners)
-  } else if @is_followed_by(samples) {
-    @add_sharp_corners(samples, edit corners)
+  if @is_faint(clearance, F64.epsilon() * curve.samples.middle().length()) {
+    @shear.add_corners(edit curve)
+  } else if @is_followed_by(curve.samples) {
+    @add_sharp_corners(edit curve)
   } else {
-    @shear.add_corners(samples, edit corners)
+    @shear.add_corners(edit curve)
     (forward, sideways) = @ripple(clearance)
-    samples.add_ripple(
-      edit corners,
+    curve.add_ripple(
       @forward * (forward * ripple_margin),
       @shear.sideways * (sideways * ripple_margin),
     )
@@ -147,20 +146,21 @@ fn Weave.add_corners(self, samples: Samples, edit corners: List<Corner>) {
 }
 
 // A zigzag leaves a corner in ink that starts on one of its turns, and in ink that ends on one.
-fn Weave.add_sharp_corners(self, samples: Samples, edit corners: List<Corner>) {
-  if @wave.shape is :smooth { return @add_tooth_corners(samples, edit corners) }
+fn Weave.add_sharp_corners(self, edit curve: Curve) {
+  if @wave.shape is :smooth { return @add_tooth_corners(edit curve) }
 
   // A turn does nothing to the ink that stops short of it, so a graze is measured beyond it.
-  samples.add_corners(edit corners, (a, b) => @starting_turn(a, b), (_, beyond) => beyond)
-  @add_tooth_corners(samples, edit corners)
-  samples.add_corners(edit corners, (a, b) => @ending_turn(a, b), (_, beyond) => beyond)
+  curve.add_corners((a, b) => @starting_turn(a, b), (_, beyond) => beyond)
+  @add_tooth_corners(edit curve)
+  curve.add_corners((a, b) => @ending_turn(a, b), (_, beyond) => beyond)
 }
 
-fn Weave.add_tooth_corners(self, samples: Samples, edit corners: List<Corner>) {
-  var straight = corners.map(corner => Corner { ..corner, point: @straightened(corner.point) })
-  @shear.add_corners(samples.map(point => @straightened(point)), edit straight)
-  for corner in straight[corners.size..] {
-    corners.push(Corner { ..corner, point: corner.point + @swing_at(corner.point) })
+fn Weave.add_tooth_corners(self, edit curve: Curve) {
+  var straight = copy curve
+  straight.move_each(point => @straightened(point))
+  @shear.add_corners(edit straight)
+  for corner in straight.corners[curve.corners.size..] {
+    curve.corners.push(Corner { ..corner, point: corner.point + @swing_at(corner.point) })
   }
 }
 
