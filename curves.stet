@@ -1,67 +1,47 @@
-// The places at which a piece of an outline is measured: its samples, and the corners that strokes
-// leave between them. This finds the corners, and says whether a straight edge passes them all.
+// The places at which a piece of an outline is measured: its samples, the corners that strokes
+// leave between them, and the crests of any waves that they skip. This finds the corners, and says
+// whether a straight edge passes close to all those places.
 
 import vectors { vec2 }
 import ./actions { Point }
+import ./ripples { Ripples }
 import ./samples { Samples, fraction_of, sample_count }
 
-pub data Curve { samples: Samples, corners: List<Corner> = [] }
+pub data Curve {
+  samples: Samples,
+  corners: List<Corner> = [],  // Oldest first.
+  ripples: Box<Ripples>? = none,
+  corners_before_ripples: Size = 0,
+}
 
-// A sharp bend between two samples, or a ripple's crest beside one, and its fraction of the way
+// A sharp bend between two samples, or a place where there may be one, and its fraction of the way
 // along the whole curve.
-pub data Corner { point: Point, fraction: F64, is_crest: Bool = false }
+pub data Corner { point: Point, fraction: F64 }
 
 pub inline fn Curve.move_each(edit self, move: fn(Point) -> Point) {
   @samples.move_each(move)
   for edit corner in @corners { corner.point = move(corner.point) }
+  if edit @ripples is some(ripples) { ripples.move_each(move) }
+}
+
+// Returns the least that `measure` gives at any of the curve's places.
+pub inline fn Curve.least(self, measure: fn(Point) -> F64) -> F64 {
+  var least = F64.infinity()
+  for i in 0..sample_count { least = min(least, measure(@samples.get(i))) }
+  for corner in @corners { least = min(least, measure(corner.point)) }
+  ripples = @ripples else return least
+  for i in 0..sample_count {
+    for crest in ripples.crests(i) { least = min(least, measure(crest)) }
+  }
+
+  least
 }
 
 // Allows for a ripple that reaches this far each way from every sample.
-//
-// All of a curve's ripples share four crests for each sample, since every corner has to go through
-// every later action. They're the ends of two arms that span an ellipse around it, which is widened
-// to hold each ripple. Actions take a small ellipse to another, so it goes on holding them all.
 pub fn Curve.add_ripple(edit self, forward: Point, sideways: Point) {
-  first = @corners.find_where(corner => corner.is_crest) else @corners.size
-  if @corners.size < first + 4 * sample_count {  // This is the first ripple.
-    for i in 0..sample_count {
-      for offset in [forward, -forward, sideways, -sideways] {
-        point = @samples.get(i) + offset
-        @corners.push(Corner { point, fraction: fraction_of(i), is_crest: true })
-      }
-    }
-
-    return
-  }
-
-  for i in 0..sample_count {
-    sample = @samples.get(i)
-    edit crests = @corners[first + 4 * i..first + 4 * i + 4]
-    arms = (arm(sample, crests[0], crests[1]), arm(sample, crests[2], crests[3]))
-    (a, b) = widened(widened(arms, forward), sideways)
-    if (a, b) == arms { continue }
-    for k, offset in [a, -a, b, -b] { crests[k].point = sample + offset }
-  }
-}
-
-// A tooth that ran between two opposite crests leaves them lopsided, and the further one counts.
-fn arm(sample: Point, crest: Corner, opposite: Corner) -> Point {
-  longer(crest.point - sample, opposite.point - sample)
-}
-
-fn longer(a: Point, b: Point) -> Point {
-  if a.length_squared() >= b.length_squared() { a } else { b }
-}
-
-// Stretches the ellipse a * cos(t) + b * sin(t) toward a point, until it holds it.
-fn widened(arms: (Point, Point), at: Point) -> (Point, Point) {
-  (a, b) = arms
-
-  // The point is a * shares.x + b * shares.y, divided by a.cross(b).
-  shares = vec2(at.cross(b), a.cross(at))
-  size = shares.length()
-  if size == 0.0 { return (longer(a, at), b) }  // They're all in one line.
-  if size <= a.cross(b).abs() { arms } else { (at, (b * shares.x - a * shares.y) / size) }
+  if edit @ripples is some(ripples) { return ripples.add(@samples, forward, sideways) }
+  @ripples = Box.of(Ripples.of(@samples, forward, sideways))
+  @corners_before_ripples = @corners.size
 }
 
 // `crossing` is given two nearby points, and says how far from one to the other a stroke's path is.
@@ -85,22 +65,26 @@ pub inline fn Curve.add_corners(
     })
   }
 
-  // One is enough to show what the stroke does there. Adding one for each earlier corner would
-  // multiply them whenever a stroke is repeated.
-  if @corners.size == earlier and graze(points, @corners, crossing, grazed) is some(corner) {
-    @corners.push(corner)
-  }
+  if @corners.size > earlier { return }
+
+  // A curve can also poke across the path and back between two samples. One place that it could
+  // reach is enough to show what the stroke does there, so the oldest is taken. Adding one for each
+  // earlier corner would multiply them whenever a stroke is repeated.
+  older = @corners.first_items(@corners_before_ripples)
+  graze = graze_by_bulge(points, crossing, grazed)
+    else graze_by_needle(points, older, crossing)
+    else @graze_by_crest(crossing, grazed)
+    else graze_by_needle(points, @corners[older.size..], crossing)
+
+  if graze is some(corner) { @corners.push(corner) }
 }
 
-// A curve can poke across a stroke's path and back between two samples. Returns a place at the path
-// that it could reach, if there is one.
-inline fn graze(
+// A bend takes a curve no further beyond a sample than its bulge, even if it's a sharp one.
+inline fn graze_by_bulge(
   points: [Point; sample_count],
-  corners: [Corner],
   crossing: fn(Point, Point) -> F64?,
   grazed: fn(Point, Point) -> Point,
 ) -> Corner? {
-  // A bend takes a curve no further beyond a sample than this, even if it's a sharp one.
   for i in 0..sample_count {
     inner = i.clamp(1, sample_count - 2)
     bulge = points[inner] * 2.0 - points[inner - 1] - points[inner + 1]
@@ -109,15 +93,38 @@ inline fn graze(
     }
   }
 
-  // A needle can be too thin to bend the row of samples at all.
-  for tip in corners {
+  none
+}
+
+// A needle can be too thin to bend the row of samples at all.
+inline fn graze_by_needle(
+  points: [Point; sample_count],
+  tips: [Corner],
+  crossing: fn(Point, Point) -> F64?,
+) -> Corner? {
+  for tip in tips {
     foot = points[(tip.fraction / fraction_of(1)).round().to_int_clamped(0, sample_count - 1)]
     share = crossing(foot, tip.point) else continue
-    reached = foot.mix(tip.point, share)
+    return Corner { point: foot.mix(tip.point, share), fraction: tip.fraction }
+  }
 
-    // A crest is much further out than its ripple, and that could hide some of the stroke's pull.
-    point = if tip.is_crest { grazed(foot, reached) } else { reached }
-    return Corner { point, fraction: tip.fraction }
+  none
+}
+
+// A crest is much further out than its ripple, and that could hide some of the stroke's pull. So
+// the graze is measured beside the sample, and not on the way out to the crest.
+inline fn Curve.graze_by_crest(
+  self,
+  crossing: fn(Point, Point) -> F64?,
+  grazed: fn(Point, Point) -> Point,
+) -> Corner? {
+  ripples = try @ripples
+  for i in 0..sample_count {
+    sample = @samples.get(i)
+    for crest in ripples.crests(i) {
+      share = crossing(sample, crest) else continue
+      return Corner { point: grazed(sample, sample.mix(crest, share)), fraction: fraction_of(i) }
+    }
   }
 
   none
@@ -131,6 +138,14 @@ pub fn Curve.is_straight(self, tolerance: F64) -> Bool {
     if not @edge_passes(@samples.get(i), fraction_of(i), tolerance) { return false }
   }
 
+  if @ripples is some(ripples) {
+    for i in 0..sample_count {
+      if not ripples.crests(i).all(crest => @edge_passes(crest, fraction_of(i), tolerance)) {
+        return false
+      }
+    }
+  }
+
   @corners.all(corner => @edge_passes(corner.point, corner.fraction, tolerance))
 }
 
@@ -139,9 +154,25 @@ pub spec fn Curve.is_within(self, tolerance: F64) -> Bool {
   (start, end) = (@samples.get(0), @samples.get(7))
   (every i in 1..=6 {
     is_close(@samples.get(i), start.mix(end, F64(i) / 7.0), tolerance)
+  }) and @has_corners_and_crests_within(start, end, tolerance)
+}
+
+// Whether each corner and each crest is close to the place that's as far along an edge.
+pub spec fn Curve.has_corners_and_crests_within(
+  self,
+  start: Point,
+  end: Point,
+  tolerance: F64,
+) -> Bool {
+  (every corner in @corners {
+    is_close(corner.point, start.mix(end, corner.fraction), tolerance)
   })
-    and every corner in @corners {
-      is_close(corner.point, start.mix(end, corner.fraction), tolerance)
+    and every i in 0..=7 {
+      if @ripples is some(ripples) {
+        every crest in ripples.crests(i) {
+          is_close(crest, start.mix(end, F64(i) / 7.0), tolerance)
+        }
+      }
     }
 }
 

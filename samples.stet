@@ -43,7 +43,7 @@ pub inline fn fraction_of(i: Lane) -> F64 { F64(i) / F64(sample_count - 1) }
 
 pub inline fn Samples.get(self, i: Lane) -> Point { vec2(@xs[i], @ys[i]) }
 
-inline fn Samples.set(edit self, i: Lane, point: Point) {
+pub inline fn Samples.set(edit self, i: Lane, point: Point) {
   @xs[i] = point.x
   @ys[i] = point.y
 }

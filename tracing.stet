@@ -330,7 +330,8 @@ pub spec fn Tracer.is_accurate(self, polygon: [Point], spans: [Span]) -> Bool {
 }
 
 // Whether an edge joins a span's ends, and passes within the tolerance of where the actions take
-// six evenly spaced points of the span, and of the corners that were found between those.
+// six evenly spaced points of the span, and of the corners and crests that were found between
+// those.
 spec fn Tracer.stands_in(self, start: Point, end: Point, span: Span) -> Bool {
   identical(start, @start_of(span))
     and identical(end, @end_of(span))
@@ -343,9 +344,7 @@ spec fn Tracer.stands_in(self, start: Point, end: Point, span: Span) -> Bool {
     })
     and span.stage <= @moves.size
     and @carry(span) is some(curve)
-    and every corner in curve.corners {
-      is_close(corner.point, start.mix(end, corner.fraction), @tolerance)
-    }
+    and curve.has_corners_and_crests_within(start, end, @tolerance)
 }
 
 proof fn Tracer.edge_stands_in(self, span: Span) {

@@ -97,7 +97,7 @@ test "a skipped wave that reaches a later tooth is measured with all of that too
   span = Span { start: vec2(0.0, 0.0), end: vec2(0.7, 0.0), stage: 0, pivot: none }
 
   // The true edge strays by 2.68.
-  expect worst_corner([wavy, beside], span) >= 2.68
+  expect worst_error([wavy, beside], span) >= 2.68
 }
 
 // Each of a span's corners goes through every later action, so tracing would take time in
@@ -124,16 +124,28 @@ test "strokes that pass a span by leave it few corners, however many there are" 
   })
 
   span = Span { start: vec2(0.0, 0.0), end: vec2(rng.float(), rng.float()), stage: 0, pivot: none }
-  expect Tracer(standing(strokes), 1).carry(span) is some(curve) and curve.corners.size <= 32
+  expect Tracer(standing(strokes), 1).carry(span) is some(curve)
+    and corners_and_crests(curve).size <= 32
 }
 
-// Returns the furthest that a span's corners end up from its edge.
-fn worst_corner(combs: [Comb], span: Span) -> F64 {
+// Returns each of them, with its fraction of the way along the curve.
+fn corners_and_crests(curve: Curve) -> List<(Point, F64)> {
+  var places = curve.corners.map(corner => (corner.point, corner.fraction))
+  ripples = curve.ripples else return places
+  for i in 0..sample_count {
+    places += ripples.crests(i).map(crest => (crest, F64(i) / 7.0))
+  }
+
+  places
+}
+
+// Returns the furthest that a span's corners and crests end up from its edge.
+fn worst_error(combs: [Comb], span: Span) -> F64 {
   deformations = combs.map(comb => Deformation.of<Int>(:comb(comb)))
   curve =
     Tracer(standing(deformations), 1).carry(span) else panic("the strokes are too broad to slip by")
   (start, end) = (curve.samples.first(), curve.samples.get(7))
-  curve.corners.map(corner => (corner.point - start.mix(end, corner.fraction)).length()).max()
+  corners_and_crests(curve).map(((at, fraction)) => (at - start.mix(end, fraction)).length()).max()
     else 0.0
 }
 
@@ -155,12 +167,12 @@ test "no stroke's ripple is lost among the others, however they're stretched" (s
   })
 
   span = Span { start: vec2(0.0, 0.0), end: vec2(1e3, 0.0), stage: 0, pivot: none }
-  together = worst_corner(combs, span)
+  together = worst_error(combs, span)
   for i, comb in combs {
     var alone = combs.map(other => Comb { ..other, wave: none })
     alone[i] = comb
 
     // An ellipse reaches up to √2 times as far as its arms.
-    expect worst_corner(alone, span) <= 1.5 * together
+    expect worst_error(alone, span) <= 1.5 * together
   }
 }

@@ -127,10 +127,7 @@ inline fn Weave.swing_at(self, point: Point) -> Point { @shear.sideways * @swing
 // Where the samples skip waves, the crests are the furthest that a ripple could take the curve.
 // They go through the later actions too, so the waves are traced just if they'd show in the end.
 fn Weave.add_corners(self, edit curve: Curve) {
-  var clearance = F64.infinity()
-  for i in 0..sample_count { clearance = min(clearance, @clearance(curve.samples.get(i))) }
-  for corner in curve.corners { clearance = min(clearance, @clearance(corner.point)) }
-
+  clearance = curve.least(point => @clearance(point))
   if @is_faint(clearance, F64.epsilon() * curve.samples.middle().length()) {
     @shear.add_corners(edit curve)
   } else if @is_followed_by(curve.samples) {
