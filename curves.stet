@@ -7,8 +7,11 @@ import ./actions { Point }
 import ./ripples { Ripples }
 import ./samples { Samples, fraction_of, sample_count }
 
-pub data Curve {
-  samples: Samples,
+pub data Curve { samples: Samples, details: Details }
+
+// What a curve's samples miss. It's a value of its own while the curve is carried, so that the
+// samples can stay in registers.
+pub data Details {
   corners: List<Corner> = [],  // Oldest first.
   ripples: Box<Ripples>? = none,
   corners_before_ripples: Size = 0,
@@ -18,16 +21,16 @@ pub data Curve {
 // along the whole curve.
 pub data Corner { point: Point, fraction: F64 }
 
-pub inline fn Curve.move_each(edit self, move: fn(Point) -> Point) {
-  @samples.move_each(move)
+pub inline fn Details.is_empty(self) -> Bool { @corners.is_empty() and @ripples is none }
+
+pub inline fn Details.move_each(edit self, move: fn(Point) -> Point) {
   for edit corner in @corners { corner.point = move(corner.point) }
   if edit @ripples is some(ripples) { ripples.move_each(move) }
 }
 
-// Returns the least that `measure` gives at any of the curve's places.
-pub inline fn Curve.least(self, measure: fn(Point) -> F64) -> F64 {
+// Returns the least that `measure` gives at any corner or crest.
+pub inline fn Details.least(self, measure: fn(Point) -> F64) -> F64 {
   var least = F64.infinity()
-  for i in 0..sample_count { least = min(least, measure(@samples.get(i))) }
   for corner in @corners { least = min(least, measure(corner.point)) }
   ripples = @ripples else return least
   for i in 0..sample_count {
@@ -38,23 +41,24 @@ pub inline fn Curve.least(self, measure: fn(Point) -> F64) -> F64 {
 }
 
 // Allows for a ripple that reaches this far each way from every sample.
-pub fn Curve.add_ripple(edit self, forward: Point, sideways: Point) {
-  if edit @ripples is some(ripples) { return ripples.add(@samples, forward, sideways) }
-  @ripples = Box.of(Ripples.of(@samples, forward, sideways))
+pub fn Details.add_ripple(edit self, samples: Samples, forward: Point, sideways: Point) {
+  if edit @ripples is some(ripples) { return ripples.add(samples, forward, sideways) }
+  @ripples = Box.of(Ripples.of(samples, forward, sideways))
   @corners_before_ripples = @corners.size
 }
 
 // `crossing` is given two nearby points, and says how far from one to the other a stroke's path is.
 // `grazed` is given a sample and a point just across the path from it, which the curve may reach.
 // It returns the place that would show that best.
-pub inline fn Curve.add_corners(
+pub inline fn Details.add_corners(
   edit self,
+  samples: Samples,
   crossing: fn(Point, Point) -> F64?,
   grazed: fn(Point, Point) -> Point,
 ) {
   // Reading the samples one at a time in the loop below would make all tracing a tenth slower.
   var points = [vec2(0.0, 0.0); sample_count]
-  for i in 0..sample_count { points[i] = @samples.get(i) }
+  for i in 0..sample_count { points[i] = samples.get(i) }
 
   earlier = @corners.size
   for i in 1..sample_count {
@@ -73,7 +77,7 @@ pub inline fn Curve.add_corners(
   older = @corners.first_items(@corners_before_ripples)
   graze = graze_by_bulge(points, crossing, grazed)
     else graze_by_needle(points, older, crossing)
-    else @graze_by_crest(crossing, grazed)
+    else @graze_by_crest(points, crossing, grazed)
     else graze_by_needle(points, @corners[older.size..], crossing)
 
   if graze is some(corner) { @corners.push(corner) }
@@ -113,14 +117,15 @@ inline fn graze_by_needle(
 
 // A crest is much further out than its ripple, and that could hide some of the stroke's pull. So
 // the graze is measured beside the sample, and not on the way out to the crest.
-inline fn Curve.graze_by_crest(
+inline fn Details.graze_by_crest(
   self,
+  points: [Point; sample_count],
   crossing: fn(Point, Point) -> F64?,
   grazed: fn(Point, Point) -> Point,
 ) -> Corner? {
   ripples = try @ripples
   for i in 0..sample_count {
-    sample = @samples.get(i)
+    sample = points[i]
     for crest in ripples.crests(i) {
       share = crossing(sample, crest) else continue
       return Corner { point: grazed(sample, sample.mix(crest, share)), fraction: fraction_of(i) }
@@ -138,7 +143,7 @@ pub fn Curve.is_straight(self, tolerance: F64) -> Bool {
     if not @edge_passes(@samples.get(i), fraction_of(i), tolerance) { return false }
   }
 
-  if @ripples is some(ripples) {
+  if @details.ripples is some(ripples) {
     for i in 0..sample_count {
       if not ripples.crests(i).all(crest => @edge_passes(crest, fraction_of(i), tolerance)) {
         return false
@@ -146,7 +151,7 @@ pub fn Curve.is_straight(self, tolerance: F64) -> Bool {
     }
   }
 
-  @corners.all(corner => @edge_passes(corner.point, corner.fraction, tolerance))
+  @details.corners.all(corner => @edge_passes(corner.point, corner.fraction, tolerance))
 }
 
 // Whether every measured error is within the tolerance, for an edge between the curve's two ends.
@@ -164,11 +169,11 @@ pub spec fn Curve.has_corners_and_crests_within(
   end: Point,
   tolerance: F64,
 ) -> Bool {
-  (every corner in @corners {
+  (every corner in @details.corners {
     is_close(corner.point, start.mix(end, corner.fraction), tolerance)
   })
     and every i in 0..=7 {
-      if @ripples is some(ripples) {
+      if @details.ripples is some(ripples) {
         every crest in ripples.crests(i) {
           is_close(crest, start.mix(end, F64(i) / 7.0), tolerance)
         }

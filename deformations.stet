@@ -9,7 +9,7 @@ part spreads, shears, weaves, twists
 import math { pi, tau }
 import vectors { vec2 }
 import ./actions { Action, Comb, Point, Swirl, Wave }
-import ./curves { Corner, Curve }
+import ./curves { Corner, Details }
 import ./samples { Samples, sample_count }
 
 // An action without its ink, and with whatever can be worked out ahead of time.
@@ -35,17 +35,53 @@ pub fn Deformation.apply(self, point: Point) -> Point {
   }
 }
 
-// Does what `apply` does to each of a curve's points, to the last bit.
-pub inline fn Deformation.apply_to_each(self, edit curve: Curve) {
-  claim every i in 0..sample_count {
-    identical(curve.samples.get(i), @apply((old curve).samples.get(i)))
+// Looks at a curve just before it's moved. Returns false if its samples are so far apart that this
+// could bend it between two of them, and barely move either. A fine tooth, a small drop or a tight
+// spiral can do that.
+//
+// Otherwise it adds the sharp corners that a stroke leaves wherever a tooth or the stylus crosses
+// the curve. A corner's tip can be much further from an edge than the samples beside it are, so it
+// has to be measured too.
+pub inline fn Deformation.check_and_add_corners(
+  self,
+  samples: Samples,
+  edit details: Details,
+) -> Bool {
+  match self {
+    :spread(spread) => if spread.could_slip_between(samples) { return false }
+    :shear(shear) => {
+      if shear.could_slip_between(samples) { return false }
+      shear.add_corners(samples, edit details)
+    }
+    :weave(weave) => return weave.check_and_add_corners(samples.fresh_copy(), edit details)
+    :twist(twist) => {
+      if twist.could_slip_between(samples) { return false }
+      twist.add_corners(samples, edit details)
+    }
   }
 
+  true
+}
+
+// Does what `apply` does to each sample, to the last bit.
+pub inline fn Deformation.apply_to_each(self, edit samples: Samples) {
+  claim every i in 0..sample_count { identical(samples.get(i), @apply((old samples).get(i))) }
+
   match self {
-    :spread(spread) => curve.move_each(point => spread.apply(point))
-    :shear(shear) => curve.move_each(point => shear.apply(point))
-    :weave(weave) => curve.move_each(point => weave.apply(point))
-    :twist(twist) => curve.move_each(point => twist.apply(point))
+    :spread(spread) => samples.move_each(point => spread.apply(point))
+    :shear(shear) => samples.move_each(point => shear.apply(point))
+    :weave(weave) => weave.for_its_shape(() => samples.move_each(point => weave.apply(point)))
+    :twist(twist) => samples.move_each(point => twist.apply(point))
+  }
+}
+
+// The same, for each corner and crest.
+pub simd fn Deformation.apply_to_details(self, edit details: Details) {
+  match self {
+    :spread(spread) => details.move_each(point => spread.apply(point))
+    :shear(shear) => details.move_each(point => shear.apply(point))
+    :weave(weave) => weave.for_its_shape(() => details.move_each(point => weave.apply(point)))
+    :twist(twist) => details.move_each(point => twist.apply(point))
   }
 }
 
@@ -56,33 +92,6 @@ pub fn Deformation.undo(self, point: Point) -> Point? {
     :shear(shear) => shear.undo(point)
     :weave(weave) => weave.undo(point)
     :twist(twist) => twist.undo(point)
-  }
-}
-
-// Whether samples along a curve are so far apart that this could bend the curve between two of
-// them, and barely move either. A fine tooth, a small drop or a tight spiral can do that. A caller
-// that has no weaves can leave their code out, here and in `add_corners`.
-pub inline fn Deformation.could_slip_between(
-  self,
-  samples: Samples,
-  has_weaves: Bool = true,
-) -> Bool {
-  match self {
-    :spread(spread) => spread.could_slip_between(samples)
-    :shear(shear) => shear.could_slip_between(samples)
-    :weave(weave) => has_weaves and weave.could_slip_between(samples)
-    :twist(twist) => twist.could_slip_between(samples)
-  }
-}
-
-// A stroke leaves a sharp corner wherever a tooth or the stylus crosses a curve. Its tip can be
-// much further from an edge than the samples beside it are, so it has to be measured too.
-pub inline fn Deformation.add_corners(self, edit curve: Curve, has_weaves: Bool) {
-  match self {
-    :spread(_) => {}
-    :shear(shear) => shear.add_corners(edit curve)
-    :weave(weave) => if has_weaves { weave.add_corners(edit curve) }
-    :twist(twist) => twist.add_corners(edit curve)
   }
 }
 

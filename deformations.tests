@@ -5,7 +5,8 @@ import ./actions { Drop }
 // Whether samples that run along the x axis from `start` to `end` are too far apart.
 fn could_slip(action: Action<Int>, start: F64, end: F64) -> Bool {
   samples = Samples.of(fraction => vec2(start + (end - start) * fraction, 0.0))
-  Deformation.of(action).could_slip_between(samples)
+  var details = Details {}
+  not Deformation.of(action).check_and_add_corners(samples, edit details)
 }
 
 // Whether the first sample can be `limit` from the middle one, which is at x, and no further.

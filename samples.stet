@@ -24,10 +24,15 @@ pub inline fn Samples.move_each(edit self, move: fn(Point) -> Point) {
 }
 
 pub inline fn Samples.map(self, move: fn(Point) -> Point) -> Samples {
-  var moved = self
-  moved.move_each(move)
+  var moved = Samples { xs: [0.0; sample_count], ys: [0.0; sample_count] }
+  for i in 0..sample_count { moved.set(i, move(@get(i))) }
   moved
 }
+
+// Samples only stay in vector registers if they're never set one at a time, or lent to a call that
+// isn't inlined. So the loop that carries them starts with one of these copies, and lends others.
+// Without that, drops take a fifth longer.
+pub inline fn Samples.fresh_copy(self) -> Samples { @map(point => point) }
 
 // This tests them all, since stopping early would take a branch for each.
 pub inline fn Samples.any(self, matches: fn(Point) -> Bool) -> Bool {

@@ -65,8 +65,12 @@ inline fn Shear.could_slip_between(self, samples: Samples) -> Bool {
   samples.any(sample => (@side(sample) - side).abs() > limit)
 }
 
-inline fn Shear.add_corners(self, edit curve: Curve) {
-  curve.add_corners((start, end) => @crossing(start, end), (sample, _) => @nearest_on_path(sample))
+inline fn Shear.add_corners(self, samples: Samples, edit details: Details) {
+  details.add_corners(
+    samples,
+    (start, end) => @crossing(start, end),
+    (sample, _) => @nearest_on_path(sample),
+  )
 }
 
 // Returns the fraction of the way along a line at which a tooth crosses it, if one does. The line

@@ -4,7 +4,7 @@
 import vectors { vec2 }
 import ./actions { Point }
 import ./budgets { Budget }
-import ./curves { Curve, is_close }
+import ./curves { Curve, Details, is_close }
 import ./deformations { Deformation }
 import ./moves { Move, carried }
 import ./repeats { dedup_only_grows, without_repeats_padded }
@@ -14,14 +14,12 @@ pub type Tracer {
   moves: [Move],
   tolerance: F64,
   grain: F64,  // The pattern's extent times `grain_per_extent`.
-  has_weaves: Bool,
 }
 
 pub fn Tracer.new(moves: [Move], tolerance: F64) -> Tracer {
   claim identical(result.moves, moves) and identical(result.tolerance, tolerance)
 
-  has_weaves = moves.any(move => not move.is_taken_back() and move.deformation is :weave(_))
-  Tracer { moves, tolerance, grain: grain_of(moves), has_weaves }
+  Tracer { moves, tolerance, grain: grain_of(moves) }
 }
 
 // Returns the least tolerance that rounding allows, with a margin for strokes that magnify one
@@ -208,7 +206,7 @@ fn Tracer.advance(self, short: Span) -> Span {
 
 // Returns where a span's samples and corners are after the last action, or none if the samples are
 // too far apart to show what happened to it.
-fn Tracer.carry(self, span: Span) -> Curve? {
+simd fn Tracer.carry(self, span: Span) -> Curve? {
   require span.stage <= @moves.size
 
   claim if result is some(curve) {
@@ -217,47 +215,22 @@ fn Tracer.carry(self, span: Span) -> Curve? {
     }
   }
 
-  if @has_weaves { @carry_with_weaves(span) } else { @carry_without_weaves(span) }
-}
-
-// The loop is compiled twice, since just having a weave's code in it makes drops a sixth slower.
-simd fn Tracer.carry_without_weaves(self, span: Span) -> Curve? {
-  require span.stage <= @moves.size
-
-  @carry_through(span, has_weaves: false)
-}
-
-simd fn Tracer.carry_with_weaves(self, span: Span) -> Curve? {
-  require span.stage <= @moves.size
-
-  @carry_through(span, has_weaves: true)
-}
-
-inline fn Tracer.carry_through(self, span: Span, has_weaves: Bool) -> Curve? {
-  require span.stage <= @moves.size
-
-  claim if result is some(curve) {
-    every i in 0..sample_count {
-      identical(curve.samples.get(i), carried(@moves, span.stage, span.samples().get(i)))
-    }
-  }
-
-  var curve = Curve { samples: span.samples() }
+  var samples = span.samples().fresh_copy(), details = Details {}
   for done, move in @moves[span.stage..] {
     invariant every i in 0..sample_count {
       identical(
-        carried(@moves, span.stage + done, curve.samples.get(i)),
+        carried(@moves, span.stage + done, samples.get(i)),
         carried(@moves, span.stage, span.samples().get(i)),
       )
     }
 
     if move.is_taken_back() { continue }
-    if move.deformation.could_slip_between(curve.samples, has_weaves) { return none }
-    move.deformation.add_corners(edit curve, has_weaves)
-    move.deformation.apply_to_each(edit curve)
+    if not move.deformation.check_and_add_corners(samples, edit details) { return none }
+    move.deformation.apply_to_each(edit samples)
+    if not details.is_empty() { move.deformation.apply_to_details(edit details) }
   }
 
-  curve
+  Curve { samples, details }
 }
 
 // Where a span's ends are after the last action.

@@ -130,8 +130,8 @@ test "strokes that pass a span by leave it few corners, however many there are" 
 
 // Returns each of them, with its fraction of the way along the curve.
 fn corners_and_crests(curve: Curve) -> List<(Point, F64)> {
-  var places = curve.corners.map(corner => (corner.point, corner.fraction))
-  ripples = curve.ripples else return places
+  var places = curve.details.corners.map(corner => (corner.point, corner.fraction))
+  ripples = curve.details.ripples else return places
   for i in 0..sample_count {
     places += ripples.crests(i).map(crest => (crest, F64(i) / 7.0))
   }

@@ -43,8 +43,12 @@ inline fn Twist.strays_radially(self, samples: Samples, limit: F64) -> Bool {
   samples.any(sample => ((sample - @center).length() - distance).abs() > limit)
 }
 
-inline fn Twist.add_corners(self, edit curve: Curve) {
-  curve.add_corners((start, end) => @crossing(start, end), (sample, _) => @nearest_on_path(sample))
+inline fn Twist.add_corners(self, samples: Samples, edit details: Details) {
+  details.add_corners(
+    samples,
+    (start, end) => @crossing(start, end),
+    (sample, _) => @nearest_on_path(sample),
+  )
 }
 
 // Returns the fraction of the way along a line at which it enters or leaves the stylus's circle, if

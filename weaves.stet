@@ -50,6 +50,22 @@ inline fn Weave.swing(self, cycles: F64) -> F64 {
 // Takes off the nearest whole number.
 inline fn wrapped(cycles: F64) -> F64 { cycles - cycles.round_half_even() }
 
+// Does a weave's share of `Deformation.check_and_add_corners`. That's a lot of code, so it's kept
+// out of the loop that carries the samples.
+simd fn Weave.check_and_add_corners(self, samples: Samples, edit details: Details) -> Bool {
+  if @could_slip_between(samples) { return false }
+  @add_corners(samples, edit details)
+  true
+}
+
+// Compiles some work once for each shape. A loop that has to test the shape isn't vectorized.
+inline fn Weave.for_its_shape<T>(self, work: fn() -> T) -> T {
+  match @wave.shape {
+    :smooth => work()
+    :zigzag => work()
+  }
+}
+
 // Waves only ripple what the straight comb would do if the samples are well clear of the strip that
 // a tooth sweeps, or if the sway is slight. Samples may then skip them, as `add_corners` allows
 // for.
@@ -110,8 +126,8 @@ fn Weave.tightest_bend(self) -> F64 {
 // or ends on. Samples that are whole waves apart would land in a straight row.
 fn Weave.is_followed_by(self, samples: Samples) -> Bool {
   @is_in_half_a_wave(samples)
-    and not @shear.could_slip_between(samples.map(point => @straightened(point)))
-    and @is_in_half_a_wave(samples.map(point => @apply(point)))
+    and not @shear.could_slip_between(@each_straightened(samples))
+    and @is_in_half_a_wave(@for_its_shape(() => samples.map(point => @apply(point))))
 }
 
 inline fn Weave.is_in_half_a_wave(self, samples: Samples) -> Bool {
@@ -122,20 +138,27 @@ inline fn Weave.is_in_half_a_wave(self, samples: Samples) -> Bool {
 // Takes the swing off a point, which turns each tooth's path into the straight comb's.
 inline fn Weave.straightened(self, point: Point) -> Point { point - @swing_at(point) }
 
+inline fn Weave.each_straightened(self, samples: Samples) -> Samples {
+  @for_its_shape(() => samples.map(point => @straightened(point)))
+}
+
 inline fn Weave.swing_at(self, point: Point) -> Point { @shear.sideways * @swing(@cycles(point)) }
 
 // Where the samples skip waves, the crests are the furthest that a ripple could take the curve.
 // They go through the later actions too, so the waves are traced just if they'd show in the end.
-fn Weave.add_corners(self, edit curve: Curve) {
-  clearance = curve.least(point => @clearance(point))
-  if @is_faint(clearance, F64.epsilon() * curve.samples.middle().length()) {
-    @shear.add_corners(edit curve)
-  } else if @is_followed_by(curve.samples) {
-    @add_sharp_corners(edit curve)
+fn Weave.add_corners(self, samples: Samples, edit details: Details) {
+  var clearance = details.least(point => @clearance(point))
+  for i in 0..sample_count { clearance = min(clearance, @clearance(samples.get(i))) }
+
+  if @is_faint(clearance, F64.epsilon() * samples.middle().length()) {
+    @shear.add_corners(samples, edit details)
+  } else if @is_followed_by(samples) {
+    @add_sharp_corners(samples, edit details)
   } else {
-    @shear.add_corners(edit curve)
+    @shear.add_corners(samples, edit details)
     (forward, sideways) = @ripple(clearance)
-    curve.add_ripple(
+    details.add_ripple(
+      samples,
       @forward * (forward * ripple_margin),
       @shear.sideways * (sideways * ripple_margin),
     )
@@ -143,21 +166,21 @@ fn Weave.add_corners(self, edit curve: Curve) {
 }
 
 // A zigzag leaves a corner in ink that starts on one of its turns, and in ink that ends on one.
-fn Weave.add_sharp_corners(self, edit curve: Curve) {
-  if @wave.shape is :smooth { return @add_tooth_corners(edit curve) }
+fn Weave.add_sharp_corners(self, samples: Samples, edit details: Details) {
+  if @wave.shape is :smooth { return @add_tooth_corners(samples, edit details) }
 
   // A turn does nothing to the ink that stops short of it, so a graze is measured beyond it.
-  curve.add_corners((a, b) => @starting_turn(a, b), (_, beyond) => beyond)
-  @add_tooth_corners(edit curve)
-  curve.add_corners((a, b) => @ending_turn(a, b), (_, beyond) => beyond)
+  details.add_corners(samples, (a, b) => @starting_turn(a, b), (_, beyond) => beyond)
+  @add_tooth_corners(samples, edit details)
+  details.add_corners(samples, (a, b) => @ending_turn(a, b), (_, beyond) => beyond)
 }
 
-fn Weave.add_tooth_corners(self, edit curve: Curve) {
-  var straight = copy curve
+simd fn Weave.add_tooth_corners(self, samples: Samples, edit details: Details) {
+  var straight = copy details
   straight.move_each(point => @straightened(point))
-  @shear.add_corners(edit straight)
-  for corner in straight.corners[curve.corners.size..] {
-    curve.corners.push(Corner { ..corner, point: corner.point + @swing_at(corner.point) })
+  @shear.add_corners(@each_straightened(samples), edit straight)
+  for corner in straight.corners[details.corners.size..] {
+    details.corners.push(Corner { ..corner, point: corner.point + @swing_at(corner.point) })
   }
 }
 
