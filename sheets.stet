@@ -1,4 +1,7 @@
-// Cuts a polygon down to a sheet of paper, along one side of the sheet at a time.
+// Trims a polygon to a sheet of paper. This file cuts it along one side of the sheet at a time, and
+// joins.stet then joins the pieces.
+
+part joins, borders
 
 import vectors { vec2 }
 import ./actions { Point, coordinates_fit, is_position }
@@ -13,10 +16,6 @@ pub spec fn Sheet.holds(self, at: Point) -> Bool {
 
 pub spec fn Sheet.is_in_line_with_a_side(self, at: Point) -> Bool {
   at.x == @least.x or at.x == @greatest.x or at.y == @least.y or at.y == @greatest.y
-}
-
-spec fn Sheet.is_corner(self, at: Point) -> Bool {
-  (at.x == @least.x or at.x == @greatest.x) and (at.y == @least.y or at.y == @greatest.y)
 }
 
 internal fn Sheet.is_usable(self) -> Bool {
@@ -98,7 +97,7 @@ fn Sheet.cut(self, side: Side, polygon: [Vertex]) -> List<Vertex> {
 
   var vertices = List<Vertex>()
   for i, vertex in polygon {
-    (start, end) = (vertex.at, polygon[(i + 1) % polygon.size].at)
+    (start, end) = (vertex.at, after(polygon, i).at)
     if @is_inside(side, start) {
       vertices.push(vertex)
       if not @is_inside(side, end) { vertices.push(Vertex { at: @crossing(side, start, end) }) }
@@ -129,152 +128,3 @@ fn at_x(x: F64, start: Point, end: Point) -> Point {
 }
 
 fn transposed(at: Point) -> Point { vec2(at.y, at.x) }
-
-// A point that stays in the outline. If it starts a join, the way to the next is along the border.
-data Stop { at: Point, starts_join: Bool }
-
-// Cutting flattens what's off the sheet onto its border, where it still wanders as it did outside.
-// This replaces each such stretch with a join, and makes the joins as short as the fill allows.
-fn Sheet.rejoin(self, vertices: [Vertex]) -> List<Point> {
-  require @is_usable()
-
-  claim every at in result {
-    @is_corner(at) or any vertex in vertices { identical(vertex.at, at) }
-  }
-
-  claim every vertex in vertices {
-    if vertex.is_original {
-      any at in result { identical(vertex.at, at) }
-    }
-  }
-
-  var stops = List<Stop>(), passed = 0
-  for i, vertex in vertices {
-    invariant -2 * i <= passed <= 2 * i
-    invariant every stop in stops {
-      any earlier in vertices { identical(earlier.at, stop.at) }
-    }
-
-    invariant every earlier in vertices[..i] {
-      if earlier.is_original {
-        any stop in stops { identical(earlier.at, stop.at) }
-      }
-    }
-
-    before = vertices[(i + vertices.size - 1) % vertices.size]
-    after = vertices[(i + 1) % vertices.size]
-    starts_join = @is_flattened(vertex, after)
-    if starts_join { passed += @corners_passed(vertex.at, after.at) }
-    if vertex.is_original or not starts_join or not @is_flattened(before, vertex) {
-      stops.push(Stop { at: vertex.at, starts_join })
-    }
-  }
-
-  // A polygon that never comes onto the sheet may still enclose it.
-  if stops.is_empty() and passed != 0 { stops.push(Stop { at: @least, starts_join: true }) }
-
-  ways = @shortest_ways(stops, passed)
-  var points = List<Point>()
-  for i, stop in stops {
-    invariant every done in stops[..i] {
-      any at in points { identical(done.at, at) }
-    }
-
-    points.push(stop.at)
-    points.append(@corners_on(stop.at, ways[i]))
-  }
-
-  points
-}
-
-// Whether an edge runs along a side, and isn't one of the polygon's own.
-fn Sheet.is_flattened(self, start: Vertex, end: Vertex) -> Bool {
-  (a, b) = (start.at, end.at)
-  not (start.is_original and end.is_original)
-    and ((a.x == b.x and (a.x == @least.x or a.x == @greatest.x))
-      or (a.y == b.y and (a.y == @least.y or a.y == @greatest.y)))
-}
-
-// Returns the way from each stop to the next. A way is the number of corners that it passes, which
-// is negative if it runs from the y axis toward x. The fill stays the same as long as they add up
-// to `passed`, so it doesn't depend on how their lengths are rounded.
-fn Sheet.shortest_ways(self, stops: [Stop], passed: Int) -> List<Int> {
-  require -(1 << 50) <= passed <= 1 << 50
-
-  claim result.size == stops.size
-  claim every way in result { -(1 << 53) <= way <= 1 << 53 }
-
-  var ways = List.filled(stops.size, 0), joins = List<Join>(), owed = passed
-  for index, stop in stops {
-    invariant joins.size <= index and every join in joins { join.index < index }
-
-    if not stop.starts_join { continue }
-    (start, end) = (stop.at, stops[(index + 1) % stops.size].at)
-    forward = (@last_corner(end) - @last_corner(start)).floor_mod(4)
-    way = if @detour(start, end, forward, lap: -4) < 0.0 { forward - 4 } else { forward }
-    ways[index] = way
-    owed -= way
-    joins.push(Join { index, start, end, way })
-  }
-
-  // What's still owed is whole laps, which go to the joins that they lengthen least. A second lap
-  // costs the same on any of them.
-  joins.sort_by(join => @detour(join.start, join.end, join.way, lap: owed.clamp(-4, 4)))
-  for done, join in joins {
-    invariant every way in ways { -4 - 4 * done <= way <= 4 + 4 * done }
-
-    lap = owed.clamp(-4, 4)
-    ways[join.index] += lap
-    owed -= lap
-  }
-
-  if joins.first() is some(join) { ways[join.index] += owed }
-  ways
-}
-
-// A way that goes no more than once around the sheet.
-type ShortWay = Int where -4 <= it <= 4
-
-// `index` is that of the stop which starts it.
-data Join { index: Size, start: Point, end: Point, way: ShortWay }
-
-// Returns how much longer a way gets if a lap is added to it.
-fn Sheet.detour(self, start: Point, end: Point, way: ShortWay, lap: ShortWay) -> F64 {
-  @length_of(start, way + lap, end) - @length_of(start, way, end)
-}
-
-fn Sheet.length_of(self, start: Point, way: Int, end: Point) -> F64 {
-  var length = 0.0, last = start
-  for next in @corners_on(start, way) + [end] {
-    length += (next - last).max_abs_component()
-    last = next
-  }
-
-  length
-}
-
-// Returns the corners that a way passes, in order.
-fn Sheet.corners_on(self, start: Point, way: Int) -> List<Point> {
-  claim if @is_usable() {
-    every at in result { @is_corner(at) }
-  }
-
-  corners = [@least, vec2(@greatest.x, @least.y), @greatest, vec2(@least.x, @greatest.y)]
-  behind = @last_corner(start)
-  List.filled_by(way.abs(), i => {
-    corners[(if way > 0 { behind + 1 + i } else { behind - i }).floor_mod(4)]
-  })
-}
-
-// Returns the way that an edge along one side takes.
-fn Sheet.corners_passed(self, start: Point, end: Point) -> Int {
-  (@last_corner(end) - @last_corner(start) + 1).floor_mod(4) - 1
-}
-
-// Returns the corner that a point of the border is at or has last passed. They're counted from the
-// least, and from the x axis toward y.
-fn Sheet.last_corner(self, at: Point) -> Int {
-  if at.y == @least.y and at.x < @greatest.x { return 0 }
-  if at.x == @greatest.x and at.y < @greatest.y { return 1 }
-  if at.y == @greatest.y and at.x > @least.x { 2 } else { 3 }
-}
