@@ -2,6 +2,7 @@
 // asks of single points whether they're on the sheet, and how often the polygon winds around them.
 
 import random
+import ./tests/polygons { Edge, distance_to_edge, edges_of, perimeter }
 
 // Half of the trials are on a grid, so that points, edges, sides and corners often meet exactly.
 fn any_point(edit rng: random.Rng, half_side: F64, is_on_grid: Bool) -> Point {
@@ -26,25 +27,16 @@ fn corners_of(sheet: Sheet) -> List<Point> {
   [least, vec2(greatest.x, least.y), greatest, vec2(least.x, greatest.y)]
 }
 
-fn edges_of(polygon: [Point]) -> List<(Point, Point)> {
-  List.filled_by(polygon.size, i => (polygon[i], polygon[(i + 1) % polygon.size]))
-}
-
 fn turns_around(polygon: [Point], at: Point) -> F64 {
   var angle = 0.0
-  for (start, end) in edges_of(polygon) {
+  for Edge { start, end } in edges_of(polygon) {
     angle += (start - at).cross(end - at).atan2((start - at).dot(end - at))
   }
 
   (angle / F64(360).to_radians()).round()
 }
 
-fn is_near_an_edge(polygon: [Point], at: Point) -> Bool {
-  edges_of(polygon).any(((start, end)) => {
-    along = (at - start).dot(end - start) / max((end - start).length_squared(), 1e-300)
-    (start.mix(end, along.clamp(0, 1)) - at).length() < 1e-9
-  })
-}
+fn is_near_an_edge(polygon: [Point], at: Point) -> Bool { distance_to_edge(polygon, at) < 1e-9 }
 
 test "a trimmed polygon winds around each point of the sheet as it did before" (seed: u64) {
   var rng = random.new(seed)
@@ -62,7 +54,7 @@ test "each trimmed edge is part of an old one, or runs exactly along the border"
   var rng = random.new(seed)
   for _ in 0..30 {
     (sheet, polygon) = any_trial(edit rng)
-    for (start, end) in edges_of(sheet.trim(polygon)) {
+    for Edge { start, end } in edges_of(sheet.trim(polygon)) {
       expect is_on(sheet, start)
       expect is_near_an_edge(polygon, start) or corners_of(sheet).has(start)
       expect is_near_an_edge(polygon, start.mix(end, 0.5))
@@ -77,7 +69,7 @@ test "a trimmed polygon repeats no point, and never turns back at an added corne
     (sheet, polygon) = any_trial(edit rng)
     trimmed = sheet.trim(polygon)
     if polygon.all(at => is_on(sheet, at)) { continue }
-    for i, (before, at) in edges_of(trimmed) {
+    for i, Edge { start: before, end: at } in edges_of(trimmed) {
       expect before != at or trimmed.size == 1
       if corners_of(sheet).has(at) and not polygon.has(at) {
         expect (at - before).cross(trimmed[(i + 2) % trimmed.size] - at) != 0.0
@@ -143,7 +135,8 @@ fn angle_between(start: Point, end: Point) -> F64 { start.cross(end).atan2(start
 // fill.
 fn least_length(sheet: Sheet, polygon: [Point]) -> F64 {
   lap = 2.0 * (sheet.greatest - sheet.least).dot(vec2(1.0, 1.0))
-  parts = edges_of(polygon).filter_map(((start, end)) => {
+  parts = edges_of(polygon).filter_map(edge => {
+    Edge { start, end } = edge
     (first, last) = try part_on(sheet, start, end)
     (start.mix(end, first), start.mix(end, last), is_on(sheet, end))
   })
@@ -186,8 +179,7 @@ test "a trimmed polygon is no longer than its points and its fill need" (seed: u
       greatest: sheet.greatest + vec2(1.7e-9, 3.449e-9),
     }
 
-    length = edges_of(sheet.trim(polygon)).sum(((start, end)) => (end - start).length())
-    expect length <= least_length(larger, polygon) + 1e-4
+    expect perimeter(sheet.trim(polygon)) <= least_length(larger, polygon) + 1e-4
   }
 }
 

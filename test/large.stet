@@ -5,6 +5,7 @@ import marbling {
   Action, Bath, Comb, Drop, OutlineError, Point, Sheet, Swirl, Wave, WaveShape, point,
 }
 import random
+import ../tests/polygons { area, point_count }
 
 fn sprinkled(count: Size) -> List<Action<Int>> {
   var rng = random.new(1), actions = List<Action<Int>>()
@@ -22,13 +23,7 @@ fn trace_many_drops() {
     panic("an outline is out of place")
   }
 
-  Console.print("100 drops took {outlines.sum(outline => outline.points.size)} points")
-}
-
-fn area(polygon: [Point]) -> F64 {
-  var twice = 0.0
-  for i, start in polygon { twice += start.cross(polygon[(i + 1) % polygon.size]) }
-  twice / 2.0
+  Console.print("100 drops took {point_count(outlines)} points")
 }
 
 // This drop is wound around the origin thousands of times, so a sheet there has as many laps

@@ -2,6 +2,7 @@
 
 import marbling { Action, Bath, Comb, Drop, Point, Wave, point }
 import math { tau }
+import ../tests/polygons { edges_of }
 
 // Strokes that go up and down in turn, from left to right.
 fn up_and_down(first: Comb, count: Size, step: F64) -> List<Action<Int>> {
@@ -28,16 +29,6 @@ fn hatched_drop() -> Bath<Int> {
   wave = Wave { shape: :smooth, sway: 2, wavelength: 20 }
   first = Comb { through: point(-90, 0), pull: point(0, 5), reach: 5, wave }
   Bath.of([drop] + up_and_down(first, count: 1000, step: 0.18))
-}
-
-fn is_near_an_edge(polygon: [Point], at: Point, limit: F64) -> Bool {
-  for i, start in polygon {
-    edge = polygon[(i + 1) % polygon.size] - start
-    along = ((at - start).dot(edge) / edge.length_squared()).clamp(0, 1)
-    if (start + edge * along - at).length() <= limit { return true }
-  }
-
-  false
 }
 
 // Each rim is followed at this many places for each point of its outline.
@@ -68,7 +59,8 @@ fn check(bath: Bath<Int>, tolerance: F64, drops: Size) {
   if tracing > following * time_allowed { panic("tracing is too slow") }
 
   for i, rim in rims {
-    if not rim.all(at => is_near_an_edge(outlines[i].points, at, 1.2 * tolerance)) {
+    edges = edges_of(outlines[i].points)
+    if not rim.all(at => edges.any(edge => edge.distance_to(at) <= 1.2 * tolerance)) {
       panic("a drop's true edge strays from its outline")
     }
   }

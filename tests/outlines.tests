@@ -5,7 +5,7 @@ import ./helpers { drop, stylus }
 import ./model {
   any_actions, any_point, any_stroke, between, from_polar, moved_by_all, straight_or_waved,
 }
-import ./polygons { area, has_edge_of_no_length, perimeter, point_count }
+import ./polygons { Edge, area, edges_of, has_edge_of_no_length, perimeter, point_count }
 
 test "a bath with no drops has no outlines, and needs no points" {
   expect Bath.of([stylus(0, 1, 1)]).outlines(0.01, max_points: 0).is_empty()
@@ -52,8 +52,7 @@ test "no edge has a measured error above the tolerance" (seed: u64) {
   stirred = Bath.of(strokes)
   starts = points.map(at => stirred.origin(at).point)
   var bearing = 0.0
-  for i, start in starts {
-    end = starts[(i + 1) % starts.size]
+  for Edge { start, end } in edges_of(starts) {
     arc = start.cross(end).atan2(start.dot(end))
     expect arc > 0.0
     expect measured_error(strokes, bearing, bearing + arc) <= tolerance + 1e-9

@@ -5,13 +5,14 @@ import math { pi }
 import random
 import ./helpers { drop, leeway, stylus }
 import ./model { any_stroke, between, from_polar, moved_by_all, straight_or_waved }
-import ./polygons { distance_to_edge, distance_to_one_edge }
+import ./polygons { Edge, distance_to_edge, edges_of }
 
 // Returns a place on the first drop's true edge that's too far from its outline, if there is one.
 pub fn stray_point(actions: [Action<Int>], tolerance: F64) -> Point? {
   :drop(first) = actions[0] else panic("the pattern starts with a drop")
   outline = Bath.of(actions).outlines(tolerance)[0].points
 
+  edges = edges_of(outline)
   var bearing = 0.0, step = 0.0, edge = 0, last = outline[0]
   while bearing < 2.0 * pi {
     at = moved_by_all(actions[1..], from_polar(first.center, first.radius, bearing + step))
@@ -20,7 +21,7 @@ pub fn stray_point(actions: [Action<Int>], tolerance: F64) -> Point? {
       continue
     }
 
-    edge = nearby_edge(outline, edge, at, leeway * tolerance) else return at
+    edge = nearby_edge(edges, edge, at, leeway * tolerance) else return at
     (bearing, last) = (bearing + step, at)
     step = (step * 1.1).clamp(1e-14, 0.005)
   }
@@ -29,9 +30,10 @@ pub fn stray_point(actions: [Action<Int>], tolerance: F64) -> Point? {
 }
 
 // It's nearly always the edge that was found last time, or the next.
-fn nearby_edge(outline: [Point], from: Int, at: Point, limit: F64) -> Int? {
-  for edge in from..from + outline.size {
-    if distance_to_one_edge(outline, edge, at) <= limit { return edge % outline.size }
+fn nearby_edge(edges: [Edge], from: Int, at: Point, limit: F64) -> Int? {
+  for count in 0..edges.size {
+    index = (from + count) % edges.size
+    if edges[index].distance_to(at) <= limit { return index }
   }
 
   none
@@ -172,9 +174,7 @@ test "teeth that are closer together than their reach each leave their ripple" {
 
   // Even where the ripple is within the tolerance, no edge reaches across three teeth.
   outline = Bath.of(actions).outlines(F64.infinity())[0].points
-  for i, start in outline {
-    expect (outline[(i + 1) % outline.size].x - start.x).abs() < 2.0 * spacing
-  }
+  for edge in edges_of(outline) { expect (edge.end.x - edge.start.x).abs() < 2.0 * spacing }
 }
 
 // This was 2.6 tolerances out, since the samples of one span were each a whole turn from the next.

@@ -5,7 +5,7 @@ import math { pi }
 import random
 import ./helpers { drop, leeway }
 import ./model { any_actions, any_point, between, straight_or_waved }
-import ./polygons { area, distance_to_edge, painted_ink, perimeter, point_count }
+import ./polygons { Edge, area, distance_to_edge, edges_of, painted_ink, perimeter, point_count }
 
 const navy = 0
 const gold = 1
@@ -114,8 +114,7 @@ test "a coil's pieces are joined the short way, and not by laps of the sheet" {
   expect area(shape).is_near(0.197, 0.001)
 
   var along_border = 0.0
-  for i, start in shape {
-    end = shape[(i + 1) % shape.size]
+  for Edge { start, end } in edges_of(shape) {
     if start.x == 11.0 == end.x or (start.y == end.y and start.y.abs() == 3.0) {
       along_border += (end - start).length()
     }
