@@ -4,18 +4,22 @@
 import random
 import ./tests/polygons { Edge, distance_to_edge, edges_of, perimeter }
 
-// Half of the trials are on a grid, so that points, edges, sides and corners often meet exactly.
-fn any_point(edit rng: random.Rng, half_side: F64, is_on_grid: Bool) -> Point {
+// The square is centered on the origin.
+fn any_point_in_square(edit rng: random.Rng, half_side: F64, is_on_grid: Bool) -> Point {
   at = vec2(rng.float() - 0.5, rng.float() - 0.5) * (2.0 * half_side)
   if is_on_grid { at.map(F64.round) } else { at }
 }
 
+// Half of the trials are on a grid, so that points, edges, sides and corners often meet exactly.
 fn any_trial(edit rng: random.Rng) -> (Sheet, List<Point>) {
   is_on_grid = rng.below(2) == 0
-  least = any_point(edit rng, 2, is_on_grid)
-  greatest = least + any_point(edit rng, 2, is_on_grid).abs() + vec2(1.0, 1.0)
+  least = any_point_in_square(edit rng, 2, is_on_grid)
+  greatest = least + any_point_in_square(edit rng, 2, is_on_grid).abs() + vec2(1.0, 1.0)
   count = 4 + rng.below(12)
-  (Sheet { least, greatest }, List.filled_by(count, _ => any_point(edit rng, 7, is_on_grid)))
+  (
+    Sheet { least, greatest },
+    List.filled_by(count, _ => any_point_in_square(edit rng, 7, is_on_grid)),
+  )
 }
 
 fn is_on(sheet: Sheet, at: Point) -> Bool {

@@ -5,7 +5,7 @@ import math { pi }
 import random
 import ./helpers { drop, stylus }
 import ./model { any_actions, any_stroke, any_wave, between, from_polar, straight_or_waved }
-import ./rims { stray_point }
+import ./true_edges { stray_point }
 
 // Returns the number that a refusal gives.
 fn finest(actions: [Action<Int>]) -> F64 {

@@ -1,43 +1,12 @@
-// Follows the whole of a drop's true edge, in steps that are too short to jump over a spike.
+// The corners, needles and spirals that an outline could miss between its samples.
 
 import marbling { Action, Bath, Comb, Point, Swirl, point }
 import math { pi }
 import random
 import ./helpers { drop, leeway, stylus }
 import ./model { any_stroke, between, from_polar, moved_by_all, straight_or_waved }
-import ./polygons { Edge, distance_to_edge, edges_of }
-
-// Returns a place on the first drop's true edge that's too far from its outline, if there is one.
-pub fn stray_point(actions: [Action<Int>], tolerance: F64) -> Point? {
-  :drop(first) = actions[0] else panic("the pattern starts with a drop")
-  outline = Bath.of(actions).outlines(tolerance)[0].points
-
-  edges = edges_of(outline)
-  var bearing = 0.0, step = 0.0, edge = 0, last = outline[0]
-  while bearing < 2.0 * pi {
-    at = moved_by_all(actions[1..], from_polar(first.center, first.radius, bearing + step))
-    if (at - last).length() > tolerance / 2.0 and step > 1e-14 {
-      step /= 2.0
-      continue
-    }
-
-    edge = nearby_edge(edges, edge, at, leeway * tolerance) else return at
-    (bearing, last) = (bearing + step, at)
-    step = (step * 1.1).clamp(1e-14, 0.005)
-  }
-
-  none
-}
-
-// It's nearly always the edge that was found last time, or the next.
-fn nearby_edge(edges: [Edge], from: Int, at: Point, limit: F64) -> Int? {
-  for count in 0..edges.size {
-    index = (from + count) % edges.size
-    if edges[index].distance_to(at) <= limit { return index }
-  }
-
-  none
-}
+import ./polygons { distance_to_edge, edges_of }
+import ./true_edges { ends_near_outline, stray_point }
 
 // This was 1.71 tolerances out when only the evenly spaced samples were measured.
 test "a corner between two samples isn't cut off where a swirl's bend hides it" {
@@ -119,17 +88,10 @@ fn needle_along(through: Point, needle: Point, gap: F64) -> List<Action<Int>> {
   }))
 }
 
-// Whether a point of the unit circle ends up near its outline. A needle that's this thin could fall
-// between the steps of `stray_point`.
-pub fn is_outlined(strokes: [Action<Int>], start: Point, tolerance: F64) -> Bool {
-  outline = Bath.of([drop(0, 0, 1, 0)] + strokes).outlines(tolerance)[0].points
-  distance_to_edge(outline, moved_by_all(strokes, start)) <= leeway * tolerance
-}
-
 test "a needle is drawn out of a rim that grazes a tooth between two samples" {
   start = from_polar(point(0, 0), 1, 0.314)
   along = from_polar(point(0, 0), 1, 0.3).perpendicular()
-  expect is_outlined(needle_along(start, along, 5e-5), start, 0.1)
+  expect ends_near_outline(needle_along(start, along, 5e-5), start, 0.1)
 }
 
 test "a needle is drawn out of a corner that pokes across a tooth between two samples" {
@@ -137,7 +99,7 @@ test "a needle is drawn out of a corner that pokes across a tooth between two sa
   start = from_polar(point(0, 0), 1, (x + 5e-5).acos())
   first = [stylus(x, 1, 0.1)]
   strokes = first + needle_along(moved_by_all(first, start), point(0.5, 0), 2e-4)
-  expect is_outlined(strokes, start, 0.05)
+  expect ends_near_outline(strokes, start, 0.05)
 }
 
 test "a needle that's shorter than the tolerance is still caught by a fine tooth" {
@@ -145,7 +107,7 @@ test "a needle that's shorter than the tolerance is still caught by a fine tooth
   start = from_polar(point(0, 0), 1, 0.3002)
   first = needle_along(outward, outward * 0.02, hair)
   fine = Comb { through: moved_by_all(first, start), pull: outward.perpendicular(), reach: 1e-6 }
-  expect is_outlined(first + [:comb(fine)], start, 0.1)
+  expect ends_near_outline(first + [:comb(fine)], start, 0.1)
 }
 
 // It never crosses the rim, so there's no corner to give it away.
@@ -241,5 +203,5 @@ test "a needle is drawn out of any edge that reaches a stroke's path, however ba
   )
 
   rng.shuffle(edit strokes)
-  expect is_outlined(first + strokes, start, between(edit rng, 0.03, 0.1))
+  expect ends_near_outline(first + strokes, start, between(edit rng, 0.03, 0.1))
 }

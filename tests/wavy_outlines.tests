@@ -6,7 +6,7 @@ import random
 import ./helpers { drop, leeway, stylus }
 import ./model { between, from_polar, moved_by_all }
 import ./polygons { area, distance_to_edge, perimeter }
-import ./rims { is_outlined, stray_point }
+import ./true_edges { ends_near_outline, stray_point }
 
 test "a drop is traced through forty waves, keeps its area, and can run out of points" {
   wave = Wave { shape: each(WaveShape.all), sway: 1, wavelength: 1 }
@@ -59,7 +59,7 @@ test "a needle that's left on a wavy tooth's path is drawn out to its tip" {
   })
 
   expect moved_by_all(strokes, start).length() > 1.05
-  expect is_outlined(strokes, start, 0.01)
+  expect ends_near_outline(strokes, start, 0.01)
 }
 
 // Returns zigzags that cancel, except in the ink that starts or ends within a hair of a turn. The
@@ -82,7 +82,7 @@ test "a corner is measured in ink that starts on a zigzag's turn, or ends on one
   start = from_polar(point(0, 0), 1, bearing)
   strokes = needle_at_turn(start, point(1, 0), lead: each(0.0, 10.0), hair: 1e-3)
   expect (moved_by_all(strokes, start).length() - 1.0).abs() > 0.1
-  expect is_outlined(strokes, start, 0.01)
+  expect ends_near_outline(strokes, start, 0.01)
 }
 
 test "a corner is measured in a rim that only grazes a zigzag's turn" {
@@ -90,7 +90,7 @@ test "a corner is measured in a rim that only grazes a zigzag's turn" {
   outward = from_polar(point(0, 0), 1, 0.28)
   strokes = needle_at_turn(start, outward, lead: each(0.0, 10.0), hair: 5e-4)
   expect moved_by_all(strokes, start).length() > 1.2
-  expect is_outlined(strokes, start, 0.1)
+  expect ends_near_outline(strokes, start, 0.1)
 }
 
 // Whether a stroke leaves a drop of radius 10 with no more than twice its points.
@@ -105,13 +105,13 @@ test "a stroke that's too far off to move an outline spends no points on its wav
   expect spends_little(Comb { through: point(0, y), pull: point(5, 0), reach: 1, wave })
 }
 
-test "nor does one whose teeth pass far to each side" {
+test "a stroke whose teeth pass far to each side spends no points on its waves" {
   wave = Wave { shape: each(WaveShape.all), sway: 1, wavelength: 0.001 }
   fork = Comb { through: point(0, 0), pull: point(3, 4), reach: 1, teeth: 2, spacing: 80, wave }
   expect spends_little(fork)
 }
 
-test "nor does one whose sway is far too slight to show" {
+test "a stroke whose sway is far too slight to show spends no points on its waves" {
   wave = Wave { shape: each(WaveShape.all), sway: each(1e-7, 1e-50), wavelength: 1e-7 }
   through = point(0, each(3.0, 10.0))
   expect spends_little(Comb { through, pull: point(1, 0), reach: 2, wave })
