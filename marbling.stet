@@ -227,9 +227,7 @@ pub fn Bath.outlines<Ink: Copy>(
   tracer = Tracer(@moves, tolerance)
   var outlines = List<Outline<Ink>>(), budget = Budget.of(max_points)
   for index, action in @actions {
-    invariant budget.points_to_trace == max_points - @points_traced(index, tolerance)
-    invariant budget.points_to_keep == max_points - @points_kept(index, tolerance, sheet)
-    invariant budget.repeats_to_remove == max_points - @repeats_removed(index, tolerance)
+    invariant @leaves(budget, max_points, index, tolerance, sheet)
     invariant budget.points_to_keep == max_points - outlines.sum(outline => outline.points.size)
     invariant outlines.size == dropped_inks(@actions[..index]).size
     invariant if sheet is none {
@@ -237,6 +235,7 @@ pub fn Bath.outlines<Ink: Copy>(
     }
 
     :drop(drop) = action else continue
+    proof @totals_only_grow(index, tolerance, sheet)
     (whole, repeats) =
       tracer.trace(index, drop.center, drop.radius, budget) else fail :out_of_points(index)
 
@@ -244,8 +243,6 @@ pub fn Bath.outlines<Ink: Copy>(
     points = if sheet is some(paper) { paper.trim(whole) } else { whole }
     prove identical(points, @shape(index, tolerance, sheet))
     prove traced == @shape(index, tolerance, none).size
-    prove repeats == @repeats_removed(index + 1, tolerance) - @repeats_removed(index, tolerance)
-    proof @totals_only_grow(index, tolerance, sheet)
     budget = budget.after(traced, points.size, repeats) else fail :out_of_points(index)
     outlines.push(Outline { ink: drop.ink, points })
   }

@@ -43,6 +43,13 @@ pub spec fn Bath.points_traced(self, count: Int, tolerance: F64) -> Int {
   range_list(0, count).sum(index => @shape(index, tolerance, none).size)
 }
 
+// How many they have once they're trimmed.
+pub spec fn Bath.points_kept(self, count: Int, tolerance: F64, sheet: Sheet?) -> Int {
+  claim if sheet is none { result == @points_traced(count, tolerance) }
+
+  range_list(0, count).sum(index => @shape(index, tolerance, sheet).size)
+}
+
 // How many repeated points are taken out of them.
 pub spec fn Bath.repeats_removed(self, count: Int, tolerance: F64) -> Int {
   range_list(0, count).sum(index => if @actions.get(index) is some(:drop(drop)) {
@@ -53,17 +60,24 @@ pub spec fn Bath.repeats_removed(self, count: Int, tolerance: F64) -> Int {
   })
 }
 
-// How many they have once they're trimmed.
-pub spec fn Bath.points_kept(self, count: Int, tolerance: F64, sheet: Sheet?) -> Int {
-  claim if sheet is none { result == @points_traced(count, tolerance) }
-
-  range_list(0, count).sum(index => @shape(index, tolerance, sheet).size)
-}
-
 // The least budget that's enough for them.
 pub spec fn Bath.budget_needed(self, count: Int, tolerance: F64, sheet: Sheet?) -> Int {
   points = max(@points_traced(count, tolerance), @points_kept(count, tolerance, sheet))
   max(points, @repeats_removed(count, tolerance))
+}
+
+// Whether this budget is what they leave of `max_points`.
+spec fn Bath.leaves(
+  self,
+  budget: Budget,
+  max_points: Size,
+  count: Int,
+  tolerance: F64,
+  sheet: Sheet?,
+) -> Bool {
+  budget.points_to_trace == max_points - @points_traced(count, tolerance)
+    and budget.points_to_keep == max_points - @points_kept(count, tolerance, sheet)
+    and budget.repeats_to_remove == max_points - @repeats_removed(count, tolerance)
 }
 
 // The points that the action at this index gives, whatever the budget.
@@ -90,6 +104,12 @@ proof fn Bath.totals_only_grow(self, index: Size, tolerance: F64, sheet: Sheet?)
     == @points_traced(index, tolerance) + @shape(index, tolerance, none).size
   claim @points_kept(index + 1, tolerance, sheet)
     == @points_kept(index, tolerance, sheet) + @shape(index, tolerance, sheet).size
+  claim if @actions[index] is :drop(drop) {
+    @repeats_removed(index + 1, tolerance) + @shape(index, tolerance, none).size
+      == @repeats_removed(index, tolerance)
+        + Tracer(@moves, tolerance).edges(index, drop.center, drop.radius).size
+  }
+
   claim @budget_needed(index + 1, tolerance, sheet)
     <= @budget_needed(@actions.size, tolerance, sheet)
 }

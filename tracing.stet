@@ -70,7 +70,7 @@ pub fn Tracer.trace(
   }
 
   most_edges = budget.most_edges()
-  var points = List<Point>(), different = 0  // That counts each run of equal points once.
+  var points = List<Point>(), different = 0  // `different` counts a run of equal points once.
 
   // The last of these is the next along the outline. Each will add at least one point.
   var pending = quarters(index + 1, center, radius).reversed()
@@ -204,7 +204,7 @@ fn Tracer.advance(self, short: Span) -> Span {
   span
 }
 
-// Returns where a span's samples and corners are after the last action, or none if the samples are
+// Returns where a span's samples and details are after the last action, or none if the samples are
 // too far apart to show what happened to it.
 simd fn Tracer.carry(self, span: Span) -> Curve? {
   require span.stage <= @moves.size
