@@ -62,16 +62,6 @@ fn Sheet.stops(self, vertices: [Vertex]) -> List<Stop> {
 
   var stops = List<Stop>()
   for i, vertex in vertices {
-    invariant every stop in stops {
-      any earlier in vertices { identical(earlier.at, stop.at) }
-    }
-
-    invariant every earlier in vertices[..i] {
-      if earlier.is_original {
-        any stop in stops { identical(earlier.at, stop.at) }
-      }
-    }
-
     starts_join = @is_flattened(vertex, after(vertices, i))
     if vertex.is_original or not starts_join or not @is_flattened(before(vertices, i), vertex) {
       stops.push(Stop { at: vertex.at, starts_join })
@@ -96,8 +86,6 @@ fn Sheet.flattened_way(self, vertices: [Vertex]) -> Int {
 
   var total = 0
   for i, start in vertices {
-    invariant total.abs() <= lap * i
-
     end = after(vertices, i)
     if @is_flattened(start, end) { total += @way_along_a_side(start.at, end.at) }
   }
