@@ -19,10 +19,6 @@ None.
 
 ## Other rules
 ### Actions
-- Coordinates run from -1e50 to 1e50, lengths from 1e-50 to 1e50 and angles from -1e15 to 1e15, so
-  that the arithmetic can't overflow. A wave's sway and wavelength are lengths, and its phase is an
-  angle. A swirl's radius, a comb's pull and a wave's sway may be 0, and a single tooth's spacing is
-  ignored.
 - A drop's bad radius and a swirl's are both refused as `:radius`, with the same message.
 - A comb with a sway or a pull of 0 gives exactly the answers that it would with no wave, including
   the finest tolerance. Its wavelength and phase still have to be within the limits.
@@ -62,7 +58,6 @@ None.
   drop's rim on one side or the other. The picture is the same either way.
 
 ### Sheets
-- A sheet's width and height needn't be within the limits of lengths, and can be anything above 0.
 - It's the traced polygon that's cut, so ink that reaches onto the sheet by less than the tolerance
   may give no points. A drop that only touches the border keeps the points that touch, so an outline
   can have just one or two. An edge along the border has no measured error.

@@ -110,7 +110,7 @@ pub spec fn Action.is_usable(self) -> Bool {
   every field: Field { @is_in_range(field) }
 }
 
-// The limits as NOTES.md gives them. They're written out again so that a slip above is caught.
+// The limits as README.md gives them. They're written out again so that a slip above is caught.
 pub spec fn Action.is_in_range(self, field: Field) -> Bool {
   match (self, field) {
     (:drop(drop), :center) => coordinates_fit(drop.center)
