@@ -1,5 +1,6 @@
 // Traces patterns that have many wavy strokes, and checks both the outlines and the time they take.
 
+import hint
 import marbling { Action, Bath, Comb, Drop, Point, Wave, point }
 import math { tau }
 import ../tests/polygons { edges_of }
@@ -35,8 +36,15 @@ fn hatched_drop() -> Bath<Int> {
 const places_per_point = 10
 
 // Tracing may take this many times as long as following them, which allows for the machine's speed.
-// It usually takes about 4.
+// It usually takes about 2.
 const time_allowed = 12
+
+// If this were inlined, several points would be carried at once, and the time that tracing is
+// compared with would depend on the width of the machine's vectors.
+fn follow(bath: Bath<Int>, start: Point, first: Size) -> Point {
+  hint.no_inline()
+  bath.carry(start, first)
+}
 
 // The drops come first, and each one's ink is its index.
 fn check(bath: Bath<Int>, tolerance: F64, drops: Size) {
@@ -50,7 +58,7 @@ fn check(bath: Bath<Int>, tolerance: F64, drops: Size) {
     count = places_per_point * outline.points.size
     List.filled_by(count, i => {
       bearing = tau * F64(i) / F64(count)
-      bath.carry(drop.center + point(bearing.cos(), bearing.sin()) * drop.radius, outline.ink + 1)
+      follow(bath, drop.center + point(bearing.cos(), bearing.sin()) * drop.radius, outline.ink + 1)
     })
   })
 
